@@ -1,0 +1,44 @@
+// A store for the logs of running jobs. NOTES.md lists the rules that it has to keep.
+
+import cores
+import settings
+import system
+import server/config
+import server/http
+import server/saved_state
+import server/saved_state_disk
+import ./access
+import ./runner_routes
+import ./state { database }
+
+fn add_routes(edit router: http.Router<Text>) {
+  runner_routes.add_routes(edit router)
+  router.health("/healthz", () => true)
+}
+
+fn main() {
+  system.private_file_modes()  // so that this machine's other users can't read what it saves
+  host = settings.host("HOST") else "127.0.0.1"
+  port = settings.port("PORT") else 8080
+  tokens = access.tokens_from_env()
+  http_config = http.Config { max_body: 65_536, logged_params: ["id"] }
+
+  // Check the settings first, since opening the data may upgrade it, and that can't be undone.
+  http_config.validate(host)
+
+  // A stored response would hide how a log has grown since, so idempotency keys are ignored.
+  options = saved_state.Options { idempotency_key_ttl: 0s }
+  with saved_state.Store = saved_state_disk.open(database, options) {
+    cores.each(config.core_count(port), _ => {
+      http.serve(
+        host,
+        port,
+        http_config,
+        request => tokens.sign_in(request),
+        http.coded_errors,
+        add_routes,
+        store: database.upkeep(),
+      )
+    })
+  }
+}

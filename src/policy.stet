@@ -1,0 +1,34 @@
+// How much of a log is kept, and how that's shared out. A runner chooses this when it creates the
+// log, and it never changes.
+import error
+import json { Json }
+
+pub const max_allowance = 32 << 20
+const default_allowance = 4 << 20
+
+pub type ByteCount = Int where 0 <= it <= max_allowance
+pub type Allowance = Int where 1 <= it <= max_allowance
+
+// `opening_bytes` is the most that the opening takes, and `ending_bytes` is the least room that's
+// left for the ending.
+pub data Policy { allowance: Allowance, opening_bytes: ByteCount, ending_bytes: ByteCount }
+  where opening_bytes + ending_bytes <= allowance
+
+pub Policy is Json
+
+// What a runner asks for.
+pub data Wanted is Json {
+  allowance: Allowance = default_allowance,
+  opening_bytes: ByteCount? = none,
+  ending_bytes: ByteCount? = none,
+}
+
+pub fn Wanted.to_policy(self) -> Policy {
+  opening_bytes = @opening_bytes else @allowance / 4
+  ending_bytes = @ending_bytes else @allowance / 4
+  if opening_bytes + ending_bytes > @allowance {
+    fail error.bad_request("opening_bytes and ending_bytes add up to more than the allowance.")
+  }
+
+  Policy { allowance: @allowance, opening_bytes, ending_bytes }
+}

@@ -1,0 +1,21 @@
+// The stored data, and the rules that every change to it has to follow. Logs pile up for as long as
+// jobs run, so the tables are on disk.
+import server/saved_state { Tx }
+import server/store
+import ./job_log { JobLog }
+
+pub type State { pub logs: store.Table<Text, JobLog, store.OnDisk> = store.Table() }
+pub State is store.Tables
+
+pub const database = saved_state.Database<State>.new()
+
+pub State is saved_state.Stored {
+  // If a rule is broken, nothing is saved.
+  fn rules(before: State, after: State, edit tx: Tx) {
+    State { logs } = after  // A new table won't compile until it's listed here.
+
+    by_its_runner = logs.all_old_rows(before.logs, log => log.runner == tx.user_id)
+      and logs.all_new_values(before.logs, log => log.runner, runner => runner == tx.user_id)
+    tx.guard_rule("only its runner changes a log", by_its_runner)
+  }
+}

@@ -1,8 +1,60 @@
 // What's known about one log, apart from its bytes.
+import server/store
+import ./page { Fragment }
 import ./policy { Policy }
 
 const id_bytes = ascii_set_where(c => c is 'a'..='z' | 'A'..='Z' | '0'..='9' | '-' | '_' | '.')
 
 pub type LogId = Text where 1 <= it.size <= 200 and it.bytes.all(byte => id_bytes.has(byte))
 
-pub data JobLog { runner: Text, policy: Policy }
+pub type PageSize = Int where 1 <= it <= 1 << 20
+
+pub type JobLog {
+  pub readonly runner: Text,
+  pub readonly policy: Policy,
+  pub readonly page_size: PageSize,
+  pub readonly size: Size = 0,  // Every byte that was ever appended.
+  pub readonly kept_bytes: Size = 0,
+  pub readonly ended_lines: Size = 0,
+  open_line_size: Size = 0,  // The bytes since the last newline.
+}
+
+pub JobLog is store.Row
+
+// Tests pass a small `page_size`, so that short logs span many pages.
+pub fn JobLog.new(runner: Str, policy: Policy, page_size: PageSize = 8192) -> JobLog {
+  JobLog { runner, policy, page_size }
+}
+
+pub fn JobLog.line_count(self) -> Int {
+  @ended_lines + if @open_line_size > 0 { 1 } else { 0 }
+}
+
+// The number of the page that covers `offset`.
+pub fn JobLog.page_at(self, offset: Int) -> Int { offset / @page_size }
+
+// Counts `bytes` as the log's next ones, and returns them cut at the end of each line and page.
+pub fn JobLog.extend(edit self, bytes: [u8]) -> List<Fragment> {
+  var fragments = List<Fragment>(), done = 0
+  while done < bytes.size {
+    in_page = bytes[done..].first_items(@page_size - @size % @page_size)
+    part = if in_page.find('\n') is some(newline) { in_page[..newline + 1] } else { in_page }
+    fragments.push(@add_part(part))
+    done += part.size
+  }
+
+  fragments
+}
+
+fn JobLog.add_part(edit self, part: [u8]) -> Fragment {
+  fragment = Fragment { offset: @size, line: @ended_lines + 1, bytes: part }
+  @size += part.size
+  @kept_bytes += part.size
+  @open_line_size += part.size
+  if part.ends_with("\n") {
+    @ended_lines += 1
+    @open_line_size = 0
+  }
+
+  fragment
+}

@@ -1,4 +1,5 @@
 // These tests run the real server on a simulated network, disk and clock.
+import tasks
 import server/scenarios { Reply, TestClient, anonymous, as_user, kill, start }
 
 fn token_of(name: Str) -> Text { "{name}-0123456789abcdef" }
@@ -46,5 +47,66 @@ test "only a runner creates a log, and no other runner takes it over" with scena
     expect client("eve").put("/logs/job", `{}`).status() == 403
     expect create().status() == 201
     expect client("bo").put("/logs/job", `{}`).text_at("error") == "not_yours"
+  })
+}
+
+fn append(offset: Int, piece: [u8]) -> Reply {
+  client("ann").call_with_bytes("POST", "/logs/job/bytes?offset={offset}", piece)
+}
+
+test "a resent piece is appended once, even if it's cut differently" with scenarios {
+  with_server(() => {
+    _ = create()
+    for _ in 0..2 { expect append(0, "one\ntw").int_at("size") == 6 }
+    expect append(4, "two\nthr").int_at("size") == 11
+    expect append(2, "e\nt").int_at("size") == 11
+
+    summary = append(11, "")
+    expect summary.int_at("lines") == 3 and summary.int_at("kept_bytes") == 11
+  })
+}
+
+test "a piece that contradicts the log or leaves a hole is refused, with the size" with scenarios {
+  with_server(() => {
+    _ = create()
+    _ = append(0, "one\ntw")
+    for (offset, piece, why) in [
+      (4, "tXo\n", "contradiction"),
+      (0, "X", "contradiction"),
+      (7, "o", "ahead"),
+    ] {
+      refused = append(offset, piece)
+      expect refused.status() == 409 and refused.text_at("error") == why
+      expect refused.int_at("size") == 6
+    }
+
+    expect append(-1, "x").status() == 400
+    expect append(Int.max_value(), "x").status() == 400
+    expect client("ann").post("/logs/job/bytes", "x", :text).status() == 400
+    expect append(6, "").int_at("size") == 6
+  })
+}
+
+test "only its runner appends to a log" with scenarios {
+  with_server(() => {
+    expect append(0, "x").status() == 404
+    _ = create()
+    for name in ["bo", "eve"] {
+      expect client(name).post("/logs/job/bytes?offset=0", "x", :text).status() == 403
+    }
+
+    expect append(0, "").int_at("size") == 0
+  })
+}
+
+test "of pieces sent to one offset at once, those that agree with the first are accepted"
+    with scenarios {
+  with_server(() => {
+    _ = create()
+    pieces = ["left\n", "left\n", "right\n"]
+    statuses = simulate(only: [], () => tasks.map_index(3, i => append(0, pieces[i]).status()))
+    size = append(0, "").int_at("size")
+    expect (statuses == [200, 200, 409] and size == 5)
+      or (statuses == [409, 409, 200] and size == 6)
   })
 }

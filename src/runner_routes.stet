@@ -1,19 +1,22 @@
 // The routes that runners write with. Each is safe to repeat, so none needs an idempotency key.
 import error
-import json { Json }
 import server/http { Request, Response }
+import server/saved_state { Tx }
 import server/verbs { Verbs }
 import ./access { Runner }
+import ./appending { Refusal }
 import ./job_log { JobLog, LogId }
-import ./policy { Policy, Wanted }
-import ./state { database }
+import ./policy { Wanted }
+import ./replies { summary }
+import ./state { database, State }
 
-pub fn add_routes(edit router: http.Router<Text>) { router.write("PUT /logs/:id", create) }
+const max_piece_bytes = 1 << 20
 
-data Summary is Json { id: Text, runner: Text, policy: Policy }
-
-fn summary(id: Str, log: JobLog) -> Summary {
-  Summary { id, runner: log.runner, policy: log.policy }
+pub fn add_routes(edit router: http.Router<Text>) {
+  router.write("PUT /logs/:id", create)
+  router.with(http.Options { max_body: max_piece_bytes }, group => {
+    group.write("POST /logs/:id/bytes", append)
+  })
 }
 
 fn create(runner: Runner, request: Request, id: LogId, wanted: Wanted) -> Response {
@@ -28,8 +31,28 @@ fn create(runner: Runner, request: Request, id: LogId, wanted: Wanted) -> Respon
       return http.json_of(200, summary(id, existing))
     }
 
-    log = JobLog { runner: tx.user_id, policy: chosen }
+    log = JobLog(tx.user_id, chosen)
     state.logs.insert(id, log)
     http.json_of(201, summary(id, log))
   })
+}
+
+data At is http.Query { offset: Size }
+
+fn append(runner: Runner, request: Request, id: LogId, at: At, piece: http.Body) -> Response {
+  database.write(request, runner.caller, (state, tx) => {
+    var log = own_log(state, tx, id)
+    appending.append(edit log, edit state.pages, id, at.offset, piece.bytes) catch Refusal(why) {
+      return replies.refusal(why, log)
+    }
+
+    state.logs.put(id, log)
+    http.json_of(200, summary(id, log))
+  })
+}
+
+fn own_log(state: State, tx: Tx, id: Str) -> JobLog {
+  log = state.log(id)
+  access.check_may_change(log, tx)
+  log
 }

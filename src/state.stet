@@ -1,18 +1,29 @@
 // The stored data, and the rules that every change to it has to follow. Logs pile up for as long as
 // jobs run, so the tables are on disk.
+import error
 import server/saved_state { Tx }
 import server/store
 import ./job_log { JobLog }
+import ./page { Page }
 
-pub type State { pub logs: store.Table<Text, JobLog, store.OnDisk> = store.Table() }
+// A page's key is its log's id and its number.
+pub type Pages = store.Table<(Text, Int), Page, store.OnDisk>
+
+pub type State {
+  pub logs: store.Table<Text, JobLog, store.OnDisk> = store.Table(),
+  pub pages: Pages = store.Table(),
+}
+
 pub State is store.Tables
 
 pub const database = saved_state.Database<State>.new()
 
+pub fn State.log(self, id: Str) -> JobLog { error.found(@logs.get(id)) }
+
 pub State is saved_state.Stored {
   // If a rule is broken, nothing is saved.
   fn rules(before: State, after: State, edit tx: Tx) {
-    State { logs } = after  // A new table won't compile until it's listed here.
+    State { logs, pages: _ } = after  // A new table won't compile until it's listed here.
 
     by_its_runner = logs.all_old_rows(before.logs, log => log.runner == tx.user_id)
       and logs.all_new_values(before.logs, log => log.runner, runner => runner == tx.user_id)

@@ -1,0 +1,42 @@
+// Adding a runner's piece to a log's pages.
+import ./job_log { JobLog }
+import ./page { Fragment, Page }
+import ./state { Pages }
+
+pub table Refusal | message: Str {
+  ahead           | "The offset is past the end of the log."
+  contradiction   | "The piece differs from bytes that the log already has."
+}
+
+// Appends whatever part of `piece` lies past the end of the log. The rest is a repeat, and has to
+// match the bytes that are retained.
+pub fn append(edit log: JobLog, edit pages: Pages, id: Str, offset: Size, piece: [u8]) {
+  if offset > log.size { fail Refusal.ahead }
+  if contradicts(log, pages, id, offset, piece) { fail Refusal.contradiction }
+
+  repeated = log.size - offset
+  if piece.size <= repeated { return }
+
+  fragments = log.extend(piece[repeated..])
+  add_fragments(log, edit pages, id, fragments)
+}
+
+fn contradicts(log: JobLog, pages: Pages, id: Str, offset: Size, piece: [u8]) -> Bool {
+  repeated_end = min(offset + piece.size, log.size)
+  if repeated_end <= offset { return false }
+
+  for number in log.page_at(offset)..log.page_at(repeated_end - 1) + 1 {
+    if pages.get((id, number)) is some(page) and page.contradicts(offset, piece) { return true }
+  }
+
+  false
+}
+
+fn add_fragments(log: JobLog, edit pages: Pages, id: Str, fragments: [Fragment]) {
+  for in_page in fragments.chunks_by(fragment => log.page_at(fragment.offset)) {
+    number = log.page_at(in_page[0].offset)
+    var page = pages.get((id, number)) else Page {}
+    for fragment in in_page { page.add(fragment) }
+    pages.put((id, number), page)
+  }
+}

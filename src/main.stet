@@ -8,11 +8,13 @@ import server/http
 import server/saved_state
 import server/saved_state_disk
 import ./access
+import ./reader_routes
 import ./runner_routes
 import ./state { database }
 
 fn add_routes(edit router: http.Router<Text>) {
   runner_routes.add_routes(edit router)
+  reader_routes.add_routes(edit router)
   router.health("/healthz", () => true)
 }
 

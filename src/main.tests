@@ -110,3 +110,78 @@ test "of pieces sent to one offset at once, those that agree with the first are 
       or (statuses == [409, 409, 200] and size == 6)
   })
 }
+
+fn lines(query: Str = "") -> Reply { client("eve").get("/logs/job/lines?{query}") }
+
+// The reply's lines, each after its number.
+fn listing(reply: Reply) -> Text {
+  var shown = ""
+  for at in 0..reply.int_at("entries.size") {
+    entry = "entries.{at}"
+    shown.add("{reply.int_at("{entry}.number")}:{reply.text_at("{entry}.text")}")
+  }
+
+  shown
+}
+
+test "lines are served by number, or counted from the end" with scenarios {
+  with_server(() => {
+    _ = create()
+    expect listing(lines()) == "" and lines("from=-5").int_at("next") == 1
+
+    _ = append(0, "one\r\n\nthree\nfour\n")
+    expect listing(lines()) == "1:one\r\n2:\n3:three\n4:four\n"
+    expect listing(lines("from=-1")) == "4:four\n"
+    expect listing(lines("from={Int.min_value()}&limit=1")) == "1:one\r\n"
+
+    middle = lines("from=2&limit=2")
+    expect listing(middle) == "2:\n3:three\n"
+    expect middle.int_at("next") == 4 and middle.int_at("entries.1.offset") == 6
+
+    beyond = lines("from={Int.max_value()}")
+    expect listing(beyond) == "" and beyond.int_at("next") == Int.max_value()
+    expect lines("from=0").status() == 400 and lines("limit=0").status() == 400
+  })
+}
+
+test "a line that stops halfway, even inside a character, is served as far as it goes"
+    with scenarios {
+  with_server(() => {
+    _ = create()
+    whole = "ok\ncafé\n".bytes
+    _ = append(0, whole[..7])
+    halfway = lines("from=2")
+    expect halfway.json_at("entries.0")
+      == `{"type":"line","number":2,"offset":3,"base64":"Y2Fmww==","is_complete":false}`
+    expect halfway.int_at("next") == 2
+
+    _ = append(7, whole[7..])
+    done = lines("from=2")
+    expect done.json_at("entries.0")
+      == `{"type":"line","number":2,"offset":3,"text":"café\n","is_complete":true}`
+    expect done.int_at("next") == 3
+  })
+}
+
+test "a line that spans several pages is served whole" with scenarios {
+  with_server(() => {
+    _ = create()
+    long = "x".repeat(30_000)
+    _ = append(0, "a\n{long}\nb\n")
+    expect listing(lines("from=2&limit=1")) == "2:{long}\n"
+    expect listing(lines("from=3")) == "3:b\n"
+  })
+}
+
+test "any token reads a log, and nobody else does" with scenarios {
+  with_server(() => {
+    _ = create()
+    for path in ["/logs/job", "/logs/job/lines"] {
+      for name in ["ann", "bo", "eve"] { expect client(name).get(path).status() == 200 }
+      expect anonymous().get(path).status() == 401
+      expect client("stranger").get(path).status() == 401
+    }
+
+    expect client("eve").get("/logs/other/lines").status() == 404
+  })
+}

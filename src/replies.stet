@@ -5,6 +5,7 @@ import server/http { Response }
 import ./appending { Refusal }
 import ./job_log { JobLog }
 import ./policy { Policy }
+import ./reading { Excerpt, Line }
 
 pub data Summary { id: Text, runner: Text, size: Int, lines: Int, kept_bytes: Int, policy: Policy }
 
@@ -26,4 +27,29 @@ data Refused is Json { error: Text, message: Text, size: Int }
 
 pub fn refusal(why: Refusal, log: JobLog) -> Response {
   http.json(409, json.encode(Refused { error: why.name, message: why.message, size: log.size }))
+}
+
+pub data Lines { entries: List<Entry>, next: Int, size: Int }
+pub Lines is Json
+
+pub type Entry = line(ShownLine)
+pub Entry is Json { tag = :member("type") }
+
+// A line has `text` if it's valid UTF-8, and otherwise `base64`, so its bytes are exact either way.
+pub data ShownLine { number: Int, offset: Int, text: Text?, base64: List<u8>?, is_complete: Bool }
+
+pub fn lines(log: JobLog, excerpt: Excerpt) -> Lines {
+  entries = excerpt.lines.map(line => Entry.line(shown_line(log, line)))
+  Lines { entries, next: excerpt.next, size: log.size }
+}
+
+fn shown_line(log: JobLog, line: Line) -> ShownLine {
+  text = line.bytes.utf8()
+  ShownLine {
+    number: line.number,
+    offset: line.offset,
+    text,
+    base64: if text is none { line.bytes } else { none },
+    is_complete: line.number <= log.ended_lines,
+  }
 }

@@ -7,7 +7,16 @@ import ./job_log { JobLog }
 import ./page { Page }
 
 // A page's key is its log's id and its number.
-pub type Pages = store.Table<(Text, Int), Page, store.OnDisk>
+pub type Pages = store.Table<(Text, Int), Page, store.OnDisk, PageIndexes>
+
+// A line starts in the first page whose last line isn't before it.
+pub data PageIndexes { last_line: store.Index<(Text, Int)> }
+
+pub PageIndexes is store.Indexes<(Text, Int), Page> {
+  fn add_keys(edit self, key: (Text, Int), page: Page) {
+    if page.fragments.last() is some(last) { @last_line.add((key.0, last.line)) }
+  }
+}
 
 pub type State {
   pub logs: store.Table<Text, JobLog, store.OnDisk> = store.Table(),

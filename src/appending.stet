@@ -6,6 +6,8 @@ import ./state { Pages }
 pub table Refusal | message: Str {
   ahead           | "The offset is past the end of the log."
   contradiction   | "The piece differs from bytes that the log already has."
+  finished        | "The log is finished, so it can't grow."
+  wrong_size      | "The log doesn't have that size."
 }
 
 // Appends whatever part of `piece` lies past the end of the log. The rest is a repeat, and has to
@@ -16,9 +18,16 @@ pub fn append(edit log: JobLog, edit pages: Pages, id: Str, offset: Size, piece:
 
   repeated = log.size - offset
   if piece.size <= repeated { return }
+  if log.status is not :growing { fail Refusal.finished }
 
   fragments = log.extend(piece[repeated..])
   add_fragments(log, edit pages, id, fragments)
+}
+
+// The runner states the size, so that a finish can't overtake a piece that's still on its way.
+pub fn finish(edit log: JobLog, size: Size) {
+  if size != log.size { fail Refusal.wrong_size }
+  log.finish()
 }
 
 fn contradicts(log: JobLog, pages: Pages, id: Str, offset: Size, piece: [u8]) -> Bool {

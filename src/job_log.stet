@@ -9,13 +9,16 @@ pub type LogId = Text where 1 <= it.size <= 200 and it.bytes.all(byte => id_byte
 
 pub type PageSize = Int where 1 <= it <= 1 << 20
 
+pub type Status = growing | finished
+
 pub type JobLog {
   pub readonly runner: Text,
   pub readonly policy: Policy,
   pub readonly page_size: PageSize,
+  pub readonly status: Status = :growing,
   pub readonly size: Size = 0,  // Every byte that was ever appended.
   pub readonly kept_bytes: Size = 0,
-  pub readonly ended_lines: Size = 0,
+  ended_lines: Size = 0,
   open_line_size: Size = 0,  // The bytes since the last newline.
 }
 
@@ -29,6 +32,13 @@ pub fn JobLog.new(runner: Str, policy: Policy, page_size: PageSize = 8192) -> Jo
 pub fn JobLog.line_count(self) -> Int {
   @ended_lines + if @open_line_size > 0 { 1 } else { 0 }
 }
+
+// How many lines can't grow any more. That includes a finished log's last, even with no newline.
+pub fn JobLog.complete_lines(self) -> Int {
+  if @status is :growing { @ended_lines } else { @line_count() }
+}
+
+pub fn JobLog.finish(edit self) { @status = :finished }
 
 // The number of the page that covers `offset`.
 pub fn JobLog.page_at(self, offset: Int) -> Int { offset / @page_size }

@@ -185,3 +185,25 @@ test "any token reads a log, and nobody else does" with scenarios {
     expect client("eve").get("/logs/other/lines").status() == 404
   })
 }
+
+fn finish(size: Int) -> Reply { client("ann").post("/logs/job/finish", "\{\"size\":{size}}") }
+
+test "a log is finished at the size that its runner states, and then takes only repeats"
+    with scenarios {
+  with_server(() => {
+    _ = create()
+    _ = append(0, "one\ntwo")
+    for size in [6, 8] { expect finish(size).text_at("error") == "wrong_size" }
+    expect client("bo").post("/logs/job/finish", `{"size":7}`).status() == 403
+    expect lines().text_at("status") == "growing"
+
+    for _ in 0..2 { expect finish(7).text_at("status") == "finished" }
+    expect append(4, "two").status() == 200
+    expect append(4, "twX").text_at("error") == "contradiction"
+    expect append(4, "two\n").text_at("error") == "finished"
+
+    read = lines()
+    expect listing(read) == "1:one\n2:two" and read.json_at("entries.1.is_complete") == "true"
+    expect read.int_at("next") == 3
+  })
+}

@@ -33,5 +33,5 @@ pub fn excerpt(log: JobLog, pages: Pages, id: Str, from: LineNumber, limits: Lim
     }
   }
 
-  Excerpt { lines, next: log.ended_lines + 1 }
+  Excerpt { lines, next: log.complete_lines() + 1 }
 }

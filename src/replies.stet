@@ -3,11 +3,19 @@
 import json { Json }
 import server/http { Response }
 import ./appending { Refusal }
-import ./job_log { JobLog }
+import ./job_log { JobLog, Status }
 import ./policy { Policy }
 import ./reading { Excerpt, Line }
 
-pub data Summary { id: Text, runner: Text, size: Int, lines: Int, kept_bytes: Int, policy: Policy }
+pub data Summary {
+  id: Text,
+  runner: Text,
+  status: Status,
+  size: Int,
+  lines: Int,
+  kept_bytes: Int,
+  policy: Policy,
+}
 
 pub Summary is Json
 
@@ -15,6 +23,7 @@ pub fn summary(id: Str, log: JobLog) -> Summary {
   Summary {
     id,
     runner: log.runner,
+    status: log.status,
     size: log.size,
     lines: log.line_count(),
     kept_bytes: log.kept_bytes,
@@ -29,7 +38,7 @@ pub fn refusal(why: Refusal, log: JobLog) -> Response {
   http.json(409, json.encode(Refused { error: why.name, message: why.message, size: log.size }))
 }
 
-pub data Lines { entries: List<Entry>, next: Int, size: Int }
+pub data Lines { entries: List<Entry>, next: Int, size: Int, status: Status }
 pub Lines is Json
 
 pub type Entry = line(ShownLine)
@@ -40,7 +49,7 @@ pub data ShownLine { number: Int, offset: Int, text: Text?, base64: List<u8>?, i
 
 pub fn lines(log: JobLog, excerpt: Excerpt) -> Lines {
   entries = excerpt.lines.map(line => Entry.line(shown_line(log, line)))
-  Lines { entries, next: excerpt.next, size: log.size }
+  Lines { entries, next: excerpt.next, size: log.size, status: log.status }
 }
 
 fn shown_line(log: JobLog, line: Line) -> ShownLine {
@@ -50,6 +59,6 @@ fn shown_line(log: JobLog, line: Line) -> ShownLine {
     offset: line.offset,
     text,
     base64: if text is none { line.bytes } else { none },
-    is_complete: line.number <= log.ended_lines,
+    is_complete: line.number <= log.complete_lines(),
   }
 }

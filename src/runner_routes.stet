@@ -1,5 +1,6 @@
 // The routes that runners write with. Each is safe to repeat, so none needs an idempotency key.
 import error
+import json { Json }
 import server/http { Request, Response }
 import server/saved_state { Tx }
 import server/verbs { Verbs }
@@ -14,6 +15,7 @@ const max_piece_bytes = 1 << 20
 
 pub fn add_routes(edit router: http.Router<Text>) {
   router.write("PUT /logs/:id", create)
+  router.write("POST /logs/:id/finish", finish)
   router.with(http.Options { max_body: max_piece_bytes }, group => {
     group.write("POST /logs/:id/bytes", append)
   })
@@ -46,6 +48,17 @@ fn append(runner: Runner, request: Request, id: LogId, at: At, piece: http.Body)
       return replies.refusal(why, log)
     }
 
+    state.logs.put(id, log)
+    http.json_of(200, summary(id, log))
+  })
+}
+
+data Finish is Json { size: Size }
+
+fn finish(runner: Runner, request: Request, id: LogId, stated: Finish) -> Response {
+  database.write(request, runner.caller, (state, tx) => {
+    var log = own_log(state, tx, id)
+    appending.finish(edit log, stated.size) catch why { return replies.refusal(why, log) }
     state.logs.put(id, log)
     http.json_of(200, summary(id, log))
   })

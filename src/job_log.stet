@@ -1,6 +1,6 @@
 // What's known about one log, apart from its bytes.
 import server/store
-import ./page { Fragment }
+import ./page { Fragment, LineNumber }
 import ./policy { Policy }
 
 const id_bytes = ascii_set_where(c => c is 'a'..='z' | 'A'..='Z' | '0'..='9' | '-' | '_' | '.')
@@ -36,6 +36,12 @@ pub fn JobLog.line_count(self) -> Int {
 // How many lines can't grow any more. That includes a finished log's last, even with no newline.
 pub fn JobLog.complete_lines(self) -> Int {
   if @status is :growing { @ended_lines } else { @line_count() }
+}
+
+// Whether a reader who wants `line` next, and last saw the log at `seen_size`, has anything to
+// learn.
+pub fn JobLog.has_news(self, line: LineNumber, seen_size: Size) -> Bool {
+  @status is not :growing or line <= @ended_lines or (line <= @line_count() and @size > seen_size)
 }
 
 pub fn JobLog.finish(edit self) { @status = :finished }

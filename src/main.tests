@@ -1,6 +1,6 @@
 // These tests run the real server on a simulated network, disk and clock.
 import tasks
-import server/scenarios { Reply, TestClient, anonymous, as_user, kill, start }
+import server/scenarios { Reply, TestClient, anonymous, as_user, checkpoint, kill, start, wait }
 
 fn token_of(name: Str) -> Text { "{name}-0123456789abcdef" }
 
@@ -176,7 +176,7 @@ test "a line that spans several pages is served whole" with scenarios {
 test "any token reads a log, and nobody else does" with scenarios {
   with_server(() => {
     _ = create()
-    for path in ["/logs/job", "/logs/job/lines"] {
+    for path in ["/logs/job", "/logs/job/lines", "/logs/job/follow?wait=0"] {
       for name in ["ann", "bo", "eve"] { expect client(name).get(path).status() == 200 }
       expect anonymous().get(path).status() == 401
       expect client("stranger").get(path).status() == 401
@@ -205,5 +205,49 @@ test "a log is finished at the size that its runner states, and then takes only 
     read = lines()
     expect listing(read) == "1:one\n2:two" and read.json_at("entries.1.is_complete") == "true"
     expect read.int_at("next") == 3
+  })
+}
+
+// Follows the log, and calls `act` 5.5 s in, between two of the poll's own checks. Returns the
+// reply and how long it took, to a tenth of a second.
+fn follow_during(query: Str, act: concurrent fn()) -> (Reply, Duration) {
+  began = checkpoint().at
+  tasks.all(
+    () => {
+      reply = client("eve").get("/logs/job/follow?{query}")
+      (reply, 100ms * ((checkpoint().at - began) / 100))
+    },
+    () => {
+      wait(5.5s)
+      act()
+    },
+  ).0
+}
+
+test "a follower waits for new bytes, even within a line, or for the finish" with scenarios {
+  with_server(() => {
+    _ = create()
+    (first, first_wait) = follow_during("", () => { _ = append(0, "one\ntw") })
+    expect listing(first) == "1:one\n2:tw" and first_wait == 5.5s
+    expect first.int_at("next") == 2 and first.int_at("size") == 6
+
+    (grown, grown_wait) = follow_during("from=2&seen=6", () => { _ = append(6, "o") })
+    expect listing(grown) == "2:two" and grown_wait == 5.5s
+
+    (last, last_wait) = follow_during("from=2&seen=7", () => { _ = finish(7) })
+    expect last.text_at("status") == "finished" and last_wait == 5.5s
+  })
+}
+
+test "a follower who is behind doesn't wait, and a repeated piece wakes nobody" with scenarios {
+  with_server(() => {
+    _ = create()
+    _ = append(0, "one\ntwo\n")
+    (behind, behind_wait) = follow_during("from=2&seen=8", () => {})
+    expect listing(behind) == "2:two\n" and behind_wait == 0s
+
+    (quiet, quiet_wait) = follow_during("from=3&seen=8&wait=10", () => { _ = append(4, "two\n") })
+    expect listing(quiet) == "" and quiet.int_at("next") == 3 and quiet_wait == 10s
+    expect client("eve").get("/logs/other/follow").status() == 404
   })
 }

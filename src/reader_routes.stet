@@ -1,5 +1,7 @@
 // The routes that read logs.
 import server/http { Request, SignedIn }
+import server/store
+import server/updates
 import server/verbs { Verbs }
 import ./job_log { JobLog, LogId }
 import ./page { LineNumber }
@@ -10,6 +12,7 @@ import ./state { database, State }
 pub fn add_routes(edit router: http.Router<Text>) {
   router.read("GET /logs/:id", show)
   router.read("GET /logs/:id/lines", show_lines)
+  router.stream("GET /logs/:id/follow", follow)
 }
 
 fn show(_: SignedIn<Text>, request: Request, id: LogId) -> Summary {
@@ -19,7 +22,9 @@ fn show(_: SignedIn<Text>, request: Request, id: LogId) -> Summary {
 // A line's number, or if it's negative, how many lines before the end to start.
 type Start = Int where it != 0, "can't be 0, since lines are numbered from 1"
 type EntryLimit = Int where 1 <= it <= 10_000
-data Range is http.Query { from: Start = 1, limit: EntryLimit = 1000 }
+const default_limit = 1000
+
+data Range is http.Query { from: Start = 1, limit: EntryLimit = default_limit }
 
 fn Range.first_line(self, log: JobLog) -> LineNumber {
   if @from > 0 { @from } else { max(log.line_count() + 1 + @from, 1) }
@@ -27,6 +32,39 @@ fn Range.first_line(self, log: JobLog) -> LineNumber {
 
 fn show_lines(_: SignedIn<Text>, request: Request, id: LogId, range: Range) -> Lines {
   database.read(request, state => read_lines(state, id, range))
+}
+
+type WaitSeconds = Int where 0 <= it <= 300
+
+// `from` and `seen` are the `next` and the `size` of the reader's last reply.
+data Following is http.Query {
+  from: LineNumber = 1,
+  seen: Size = 0,
+  limit: EntryLimit = default_limit,
+  wait: WaitSeconds = 25,
+}
+
+// A whole team may share one token.
+const max_followers_per_token = 1000
+
+fn follow(
+  caller: SignedIn<Text>,
+  edit out: http.Stream,
+  request: Request,
+  id: LogId,
+  asked: Following,
+) {
+  options = updates.PollOptions {
+    max_wait: 1s * asked.wait,
+    max_per_caller: max_followers_per_token,
+  }
+
+  _ = updates.long_poll(request, caller.id, options, edit out, () => {
+    store.read_state(database.state(), state => state.log(id).has_news(asked.from, asked.seen))
+  })
+
+  range = Range { from: asked.from, limit: asked.limit }
+  out.send(database.read(request, state => http.json_of(200, read_lines(state, id, range))))
 }
 
 fn read_lines(state: State, id: Str, range: Range) -> Lines {

@@ -20,8 +20,11 @@ pub fn append(edit log: JobLog, edit pages: Pages, id: Str, offset: Size, piece:
   if piece.size <= repeated { return }
   if log.status is not :growing { fail Refusal.finished }
 
-  fragments = log.extend(piece[repeated..])
-  add_fragments(log, edit pages, id, fragments)
+  stored_size = log.size
+  growth = log.extend(piece[repeated..])
+  pin_stored(log, edit pages, id, growth.pin_from, stored_size)
+  add_fragments(log, edit pages, id, growth.fragments)
+  trim(edit log, edit pages, id)
 }
 
 // The runner states the size, so that a finish can't overtake a piece that's still on its way.
@@ -35,17 +38,38 @@ fn contradicts(log: JobLog, pages: Pages, id: Str, offset: Size, piece: [u8]) ->
   if repeated_end <= offset { return false }
 
   for number in log.page_at(offset)..log.page_at(repeated_end - 1) + 1 {
-    if pages.get((id, number)) is some(page) and page.contradicts(offset, piece) { return true }
+    if pages.get((id, number)) is some(stored) and stored.contradicts(offset, piece) { return true }
   }
 
   false
 }
 
+fn pin_stored(log: JobLog, edit pages: Pages, id: Str, from: Int, to: Int) {
+  if to <= from { return }
+
+  for number in log.page_at(from)..log.page_at(to - 1) + 1 {
+    is_stored = pages.update((id, number), stored => page.pin_from(edit stored.fragments, from))
+    if not is_stored {
+      panic("a line that has room to be pinned is never dropped first")
+    }
+  }
+}
+
 fn add_fragments(log: JobLog, edit pages: Pages, id: Str, fragments: [Fragment]) {
   for in_page in fragments.chunks_by(fragment => log.page_at(fragment.offset)) {
     number = log.page_at(in_page[0].offset)
-    var page = pages.get((id, number)) else Page {}
-    for fragment in in_page { page.add(fragment) }
-    pages.put((id, number), page)
+    var stored = pages.get((id, number)) else Page {}
+    for fragment in in_page { stored.add(fragment) }
+    pages.put((id, number), stored)
+  }
+}
+
+fn trim(edit log: JobLog, edit pages: Pages, id: Str) {
+  loop {
+    [(key, oldest)] = pages.all_with_key(it => it.trimmable, id).limit(1).to_list() else return
+    trimmed = log.trim(oldest)
+    if trimmed.fragments.size == oldest.fragments.size { return }
+
+    if trimmed.fragments.is_empty() { pages.remove(key) } else { pages.put(key, trimmed) }
   }
 }

@@ -1,6 +1,7 @@
 // What's known about one log, apart from its bytes.
 import server/store
-import ./page { Fragment, LineNumber }
+import ./page { Boundary, Fragment, LineNumber, Page }
+import ./pins { Pins }
 import ./policy { Policy }
 
 const id_bytes = ascii_set_where(c => c is 'a'..='z' | 'A'..='Z' | '0'..='9' | '-' | '_' | '.')
@@ -20,6 +21,8 @@ pub type JobLog {
   pub readonly kept_bytes: Size = 0,
   ended_lines: Size = 0,
   open_line_size: Size = 0,  // The bytes since the last newline.
+  pins: Pins = Pins(),
+  last_dropped_line: LineNumber? = none,
 }
 
 pub JobLog is store.Row
@@ -49,17 +52,29 @@ pub fn JobLog.finish(edit self) { @status = :finished }
 // The number of the page that covers `offset`.
 pub fn JobLog.page_at(self, offset: Int) -> Int { offset / @page_size }
 
-// Counts `bytes` as the log's next ones, and returns them cut at the end of each line and page.
-pub fn JobLog.extend(edit self, bytes: [u8]) -> List<Fragment> {
-  var fragments = List<Fragment>(), done = 0
+pub fn JobLog.end(self) -> Boundary { Boundary { offset: @size, lines: @line_count() } }
+
+// What a log's new bytes add to its pages. The stored bytes from `pin_from` on have to be pinned,
+// which is none of them if it's the size that the log had.
+pub data Growth { fragments: List<Fragment>, pin_from: Int }
+
+// Counts `bytes` as the log's next ones, and cuts them at the end of each line and page.
+pub fn JobLog.extend(edit self, bytes: [u8]) -> Growth {
+  var fragments = List<Fragment>(), pin_from = @size, done = 0
   while done < bytes.size {
     in_page = bytes[done..].first_items(@page_size - @size % @page_size)
     part = if in_page.find('\n') is some(newline) { in_page[..newline + 1] } else { in_page }
     fragments.push(@add_part(part))
     done += part.size
+
+    if part.ends_with("\n") {
+      first_pinned = @size - @end_line()
+      page.pin_from(edit fragments, first_pinned)
+      pin_from = min(pin_from, first_pinned)
+    }
   }
 
-  fragments
+  Growth { fragments, pin_from }
 }
 
 fn JobLog.add_part(edit self, part: [u8]) -> Fragment {
@@ -67,10 +82,30 @@ fn JobLog.add_part(edit self, part: [u8]) -> Fragment {
   @size += part.size
   @kept_bytes += part.size
   @open_line_size += part.size
-  if part.ends_with("\n") {
-    @ended_lines += 1
-    @open_line_size = 0
+  fragment
+}
+
+// Returns how many bytes at the end of the log to pin.
+fn JobLog.end_line(edit self) -> Size {
+  pinned = @pins.add_line(@policy, @open_line_size)
+  @ended_lines += 1
+  @open_line_size = 0
+  pinned
+}
+
+// Drops lines that aren't pinned, oldest first, until the log is within its allowance. It has to be
+// given the pages in order. Once part of a line is dropped, so is the rest, even if it comes later.
+pub fn JobLog.trim(edit self, stored: Page) -> Page {
+  var survivors = List<Fragment>()
+  for fragment in stored.fragments {
+    is_due = @kept_bytes > @policy.allowance or @last_dropped_line == fragment.line
+    if is_due and not fragment.is_pinned {
+      @kept_bytes -= fragment.bytes.size
+      @last_dropped_line = fragment.line
+    } else {
+      survivors.push(fragment)
+    }
   }
 
-  fragment
+  Page { fragments: survivors }
 }

@@ -113,12 +113,16 @@ test "of pieces sent to one offset at once, those that agree with the first are 
 
 fn lines(query: Str = "") -> Reply { client("eve").get("/logs/job/lines?{query}") }
 
-// The reply's lines, each after its number.
+// The reply's lines, each after its number, and its gaps, in brackets.
 fn listing(reply: Reply) -> Text {
   var shown = ""
   for at in 0..reply.int_at("entries.size") {
     entry = "entries.{at}"
-    shown.add("{reply.int_at("{entry}.number")}:{reply.text_at("{entry}.text")}")
+    if reply.text_at("{entry}.type") == "gap" {
+      shown.add("[{reply.int_at("{entry}.first_line")}-{reply.int_at("{entry}.last_line")}]")
+    } else {
+      shown.add("{reply.int_at("{entry}.number")}:{reply.text_at("{entry}.text")}")
+    }
   }
 
   shown
@@ -249,5 +253,48 @@ test "a follower who is behind doesn't wait, and a repeated piece wakes nobody" 
     (quiet, quiet_wait) = follow_during("from=3&seen=8&wait=10", () => { _ = append(4, "two\n") })
     expect listing(quiet) == "" and quiet.int_at("next") == 3 and quiet_wait == 10s
     expect client("eve").get("/logs/other/follow").status() == 404
+  })
+}
+
+test "a log that outgrows its allowance keeps its opening and its ending" with scenarios {
+  with_server(() => {
+    _ = create(`{"allowance":12,"opening_bytes":4}`)
+    _ = append(0, "aa\nbb\ncc\ndd\n")
+    expect listing(lines()) == "1:aa\n2:bb\n3:cc\n4:dd\n"
+
+    expect append(12, "e").int_at("kept_bytes") == 10
+    expect listing(lines()) == "1:aa\n[2-2]3:cc\n4:dd\n5:e"
+
+    _ = append(13, "e\nff\n")
+    expect listing(lines()) == "1:aa\n[2-3]4:dd\n5:ee\n6:ff\n"
+
+    inside = lines("from=3&limit=1")
+    expect inside.json_at("entries")
+      == `[{"type":"gap","first_line":2,"last_line":3,"offset":3,"size":6}]`
+    expect inside.int_at("next") == 4
+  })
+}
+
+test "a resent piece is checked against the bytes that survive, and restores none" with scenarios {
+  with_server(() => {
+    _ = create(`{"allowance":12,"opening_bytes":4}`)
+    _ = append(0, "aa\nbb\ncc\ndd\nee\nff\n")
+    for piece in ["aa\nbb\ncc\ndd\n", "aa\nXXXXXXdd\n"] { expect append(0, piece).status() == 200 }
+    for piece in ["aaXbb\ncc\ndd\n", "aa\nbb\ncc\nXd\n"] { expect append(0, piece).status() == 409 }
+    expect listing(lines()) == "1:aa\n[2-3]4:dd\n5:ee\n6:ff\n"
+  })
+}
+
+test "a line that's too long to keep is dropped whole, and still has its number" with scenarios {
+  with_server(() => {
+    _ = create(`{"allowance":12,"opening_bytes":4}`)
+    _ = append(0, "aa\nlong long")
+    expect listing(lines()) == "1:aa\n2:long long"
+
+    _ = append(12, " long")
+    expect listing(lines()) == "1:aa\n[2-2]" and lines().int_at("next") == 2
+
+    _ = append(17, "er\ncc\n")
+    expect listing(lines()) == "1:aa\n[2-2]3:cc\n"
   })
 }

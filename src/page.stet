@@ -5,10 +5,27 @@ pub type LineNumber = Int where 1 <= it
 
 // The part of one line that lies in one page. It carries its own offset and line number, so
 // removing other fragments can't move it.
-pub data Fragment { offset: Size, line: LineNumber, bytes: List<u8> }
+pub data Fragment { offset: Size, line: LineNumber, bytes: List<u8>, is_pinned: Bool = false }
 
 // The offset after the fragment's last byte.
 pub fn Fragment.end(self) -> Int { @offset + @bytes.size }
+
+// A point between two lines, given by how many bytes and lines come before it.
+pub data Boundary { offset: Int = 0, lines: Int = 0 }
+
+// The boundary before a line's first fragment.
+pub fn Fragment.before(self) -> Boundary { Boundary { offset: @offset, lines: @line - 1 } }
+
+// The boundary after a line's last fragment.
+pub fn Fragment.after(self) -> Boundary { Boundary { offset: @end(), lines: @line } }
+
+// Pins the fragments that start at or after `offset`, given some that are in order.
+pub fn pin_from(edit fragments: List<Fragment>, offset: Int) {
+  for at in reverse 0..fragments.size {
+    if fragments[at].offset < offset { break }
+    fragments[at].is_pinned = true
+  }
+}
 
 // The fragments are in the order of their offsets.
 pub data Page { fragments: List<Fragment> = [] }
@@ -17,6 +34,7 @@ pub data Page { fragments: List<Fragment> = [] }
 pub fn Page.add(edit self, take fragment: Fragment) {
   if edit @fragments.last() is some(last) and last.line == fragment.line {
     last.bytes.extend(fragment.bytes)
+    last.is_pinned = fragment.is_pinned
   } else {
     @fragments.push(fragment)
   }

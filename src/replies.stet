@@ -5,7 +5,7 @@ import server/http { Response }
 import ./appending { Refusal }
 import ./job_log { JobLog, Status }
 import ./policy { Policy }
-import ./reading { Excerpt, Line }
+import ./reading { Excerpt, Gap, Line }
 
 pub data Summary {
   id: Text,
@@ -41,14 +41,18 @@ pub fn refusal(why: Refusal, log: JobLog) -> Response {
 pub data Lines { entries: List<Entry>, next: Int, size: Int, status: Status }
 pub Lines is Json
 
-pub type Entry = line(ShownLine)
+pub type Entry = line(ShownLine) | gap(Gap)
 pub Entry is Json { tag = :member("type") }
 
 // A line has `text` if it's valid UTF-8, and otherwise `base64`, so its bytes are exact either way.
 pub data ShownLine { number: Int, offset: Int, text: Text?, base64: List<u8>?, is_complete: Bool }
 
 pub fn lines(log: JobLog, excerpt: Excerpt) -> Lines {
-  entries = excerpt.lines.map(line => Entry.line(shown_line(log, line)))
+  entries = excerpt.entries.map(entry => match entry {
+    :line(line) => Entry.line(shown_line(log, line))
+    :gap(gap) => Entry.gap(gap)
+  })
+
   Lines { entries, next: excerpt.next, size: log.size, status: log.status }
 }
 

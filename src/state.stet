@@ -9,12 +9,14 @@ import ./page { Page }
 // A page's key is its log's id and its number.
 pub type Pages = store.Table<(Text, Int), Page, store.OnDisk, PageIndexes>
 
-// A line starts in the first page whose last line isn't before it.
-pub data PageIndexes { last_line: store.Index<(Text, Int)> }
+// `last_line` finds a line's page. `trimmable` has each log's pages that aren't all pinned, so that
+// trimming never has to read its way through the rest.
+pub data PageIndexes { last_line: store.Index<(Text, Int)>, trimmable: store.Index<Text> }
 
 pub PageIndexes is store.Indexes<(Text, Int), Page> {
   fn add_keys(edit self, key: (Text, Int), page: Page) {
     if page.fragments.last() is some(last) { @last_line.add((key.0, last.line)) }
+    if page.fragments.any(fragment => not fragment.is_pinned) { @trimmable.add(key.0) }
   }
 }
 

@@ -1,5 +1,6 @@
 // What's known about one log, apart from its bytes.
 import server/store
+import ./markers { Search }
 import ./page { Boundary, Fragment, LineNumber, Page }
 import ./pins { Pins }
 import ./policy { Policy }
@@ -21,6 +22,8 @@ pub type JobLog {
   pub readonly kept_bytes: Size = 0,
   ended_lines: Size = 0,
   open_line_size: Size = 0,  // The bytes since the last newline.
+  ended_errors: Size = 0,
+  marker_search: Search = Search(),  // In the bytes since the last newline.
   pins: Pins = Pins(),
   last_dropped_line: LineNumber? = none,
 }
@@ -34,6 +37,10 @@ pub fn JobLog.new(runner: Str, policy: Policy, page_size: PageSize = 8192) -> Jo
 
 pub fn JobLog.line_count(self) -> Int {
   @ended_lines + if @open_line_size > 0 { 1 } else { 0 }
+}
+
+pub fn JobLog.error_count(self) -> Int {
+  @ended_errors + if @marker_search.is_found { 1 } else { 0 }
 }
 
 // How many lines can't grow any more. That includes a finished log's last, even with no newline.
@@ -52,7 +59,9 @@ pub fn JobLog.finish(edit self) { @status = :finished }
 // The number of the page that covers `offset`.
 pub fn JobLog.page_at(self, offset: Int) -> Int { offset / @page_size }
 
-pub fn JobLog.end(self) -> Boundary { Boundary { offset: @size, lines: @line_count() } }
+pub fn JobLog.end(self) -> Boundary {
+  Boundary { offset: @size, lines: @line_count(), errors: @error_count() }
+}
 
 // What a log's new bytes add to its pages. The stored bytes from `pin_from` on have to be pinned,
 // which is none of them if it's the size that the log had.
@@ -78,7 +87,15 @@ pub fn JobLog.extend(edit self, bytes: [u8]) -> Growth {
 }
 
 fn JobLog.add_part(edit self, part: [u8]) -> Fragment {
-  fragment = Fragment { offset: @size, line: @ended_lines + 1, bytes: part }
+  @marker_search.add(@policy.error_markers, part)
+  fragment = Fragment {
+    offset: @size,
+    line: @ended_lines + 1,
+    bytes: part,
+    errors_before: @ended_errors,
+    is_error: @marker_search.is_found,
+  }
+
   @size += part.size
   @kept_bytes += part.size
   @open_line_size += part.size
@@ -89,7 +106,9 @@ fn JobLog.add_part(edit self, part: [u8]) -> Fragment {
 fn JobLog.end_line(edit self) -> Size {
   pinned = @pins.add_line(@policy, @open_line_size)
   @ended_lines += 1
+  @ended_errors = @error_count()
   @open_line_size = 0
+  @marker_search = Search()
   pinned
 }
 

@@ -156,13 +156,13 @@ test "a line that stops halfway, even inside a character, is served as far as it
     _ = append(0, whole[..7])
     halfway = lines("from=2")
     expect halfway.json_at("entries.0")
-      == `{"type":"line","number":2,"offset":3,"base64":"Y2Fmww==","is_complete":false}`
+      == `{"type":"line","number":2,"offset":3,"base64":"Y2Fmww==","is_error":false,"is_complete":false}`
     expect halfway.int_at("next") == 2
 
     _ = append(7, whole[7..])
     done = lines("from=2")
     expect done.json_at("entries.0")
-      == `{"type":"line","number":2,"offset":3,"text":"café\n","is_complete":true}`
+      == `{"type":"line","number":2,"offset":3,"text":"café\n","is_error":false,"is_complete":true}`
     expect done.int_at("next") == 3
   })
 }
@@ -270,7 +270,7 @@ test "a log that outgrows its allowance keeps its opening and its ending" with s
 
     inside = lines("from=3&limit=1")
     expect inside.json_at("entries")
-      == `[{"type":"gap","first_line":2,"last_line":3,"offset":3,"size":6}]`
+      == `[{"type":"gap","first_line":2,"last_line":3,"offset":3,"size":6,"error_lines":0}]`
     expect inside.int_at("next") == 4
   })
 }
@@ -296,5 +296,31 @@ test "a line that's too long to keep is dropped whole, and still has its number"
 
     _ = append(17, "er\ncc\n")
     expect listing(lines()) == "1:aa\n[2-2]3:cc\n"
+  })
+}
+
+test "a line that contains a marker is an error, even if the marker came in two pieces"
+    with scenarios {
+  with_server(() => {
+    expect create(`{"error_markers":[""]}`).status() == 400
+    expect create(`{"error_markers":["a\nb"]}`).status() == 400
+    _ = create(`{"error_markers":["FAIL","panic:"]}`)
+    expect append(0, "ERROR FA\nIL\nx pan").int_at("error_lines") == 0
+    expect append(17, "ic: FAIL").int_at("error_lines") == 1
+
+    read = lines()
+    expect [0, 1, 2].map(at => read.json_at("entries.{at}.is_error")) == ["false", "false", "true"]
+  })
+}
+
+test "a gap counts its errors, even one whose marker came after its line was dropped"
+    with scenarios {
+  with_server(() => {
+    _ = create(`{"allowance":12}`)
+    _ = append(0, "ERROR in a long line\nanother long line, ERR")
+    expect lines().int_at("entries.0.error_lines") == 1
+
+    _ = append(43, "OR\nok\n")
+    expect listing(lines()) == "[1-2]3:ok\n" and lines().int_at("entries.0.error_lines") == 2
   })
 }

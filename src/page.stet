@@ -5,19 +5,30 @@ pub type LineNumber = Int where 1 <= it
 
 // The part of one line that lies in one page. It carries its own offset and line number, so
 // removing other fragments can't move it.
-pub data Fragment { offset: Size, line: LineNumber, bytes: List<u8>, is_pinned: Bool = false }
+pub data Fragment {
+  offset: Size,
+  line: LineNumber,
+  bytes: List<u8>,
+  errors_before: Size,  // How many earlier lines are errors, whether or not they survive.
+  is_error: Bool,       // Whether the line has a marker by the end of this fragment.
+  is_pinned: Bool = false,
+}
 
 // The offset after the fragment's last byte.
 pub fn Fragment.end(self) -> Int { @offset + @bytes.size }
 
-// A point between two lines, given by how many bytes and lines come before it.
-pub data Boundary { offset: Int = 0, lines: Int = 0 }
+// A point between two lines, given by how many bytes, lines and error lines come before it.
+pub data Boundary { offset: Int = 0, lines: Int = 0, errors: Int = 0 }
 
 // The boundary before a line's first fragment.
-pub fn Fragment.before(self) -> Boundary { Boundary { offset: @offset, lines: @line - 1 } }
+pub fn Fragment.before(self) -> Boundary {
+  Boundary { offset: @offset, lines: @line - 1, errors: @errors_before }
+}
 
 // The boundary after a line's last fragment.
-pub fn Fragment.after(self) -> Boundary { Boundary { offset: @end(), lines: @line } }
+pub fn Fragment.after(self) -> Boundary {
+  Boundary { offset: @end(), lines: @line, errors: @errors_before + if @is_error { 1 } else { 0 } }
+}
 
 // Pins the fragments that start at or after `offset`, given some that are in order.
 pub fn pin_from(edit fragments: List<Fragment>, offset: Int) {
@@ -34,6 +45,7 @@ pub data Page { fragments: List<Fragment> = [] }
 pub fn Page.add(edit self, take fragment: Fragment) {
   if edit @fragments.last() is some(last) and last.line == fragment.line {
     last.bytes.extend(fragment.bytes)
+    last.is_error = fragment.is_error
     last.is_pinned = fragment.is_pinned
   } else {
     @fragments.push(fragment)

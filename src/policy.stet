@@ -2,6 +2,7 @@
 // log, and it never changes.
 import error
 import json { Json }
+import ./markers { Markers }
 
 pub const max_allowance = 32 << 20
 const default_allowance = 4 << 20
@@ -10,9 +11,13 @@ pub type ByteCount = Int where 0 <= it <= max_allowance
 pub type Allowance = Int where 1 <= it <= max_allowance
 
 // `opening_bytes` is the most that the opening takes, and `ending_bytes` is the least room that's
-// left for the ending.
-pub data Policy { allowance: Allowance, opening_bytes: ByteCount, ending_bytes: ByteCount }
-  where opening_bytes + ending_bytes <= allowance
+// left for the ending. A line is an error if it contains one of `error_markers`.
+pub data Policy {
+  allowance: Allowance,
+  opening_bytes: ByteCount,
+  ending_bytes: ByteCount,
+  error_markers: Markers,
+} where opening_bytes + ending_bytes <= allowance
 
 pub Policy is Json
 
@@ -21,6 +26,7 @@ pub data Wanted is Json {
   allowance: Allowance = default_allowance,
   opening_bytes: ByteCount? = none,
   ending_bytes: ByteCount? = none,
+  error_markers: Markers = ["ERROR"],
 }
 
 pub fn Wanted.to_policy(self) -> Policy {
@@ -30,5 +36,5 @@ pub fn Wanted.to_policy(self) -> Policy {
     fail error.bad_request("opening_bytes and ending_bytes add up to more than the allowance.")
   }
 
-  Policy { allowance: @allowance, opening_bytes, ending_bytes }
+  Policy { allowance: @allowance, opening_bytes, ending_bytes, error_markers: @error_markers }
 }

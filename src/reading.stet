@@ -5,8 +5,8 @@ import ./page { Boundary, Fragment, LineNumber }
 import ./state { Pages }
 
 // `bytes` includes the line's newline, if it has one.
-pub data Line { number: LineNumber, offset: Size, bytes: List<u8> }
-pub data Gap { first_line: Int, last_line: Int, offset: Int, size: Int }
+pub data Line { number: LineNumber, offset: Size, bytes: List<u8>, is_error: Bool }
+pub data Gap { first_line: Int, last_line: Int, offset: Int, size: Int, error_lines: Int }
 pub type Entry = line(Line) | gap(Gap)
 
 // `next` is the line to ask for next. That's the last one again if it may still grow.
@@ -49,13 +49,10 @@ fn Collector.add(edit self, fragment: Fragment) -> Bool {
   if fragment.line >= @from {
     if edit @entries.last() is some(:line(line)) and line.number == fragment.line {
       line.bytes.extend(fragment.bytes)
+      line.is_error = fragment.is_error
     } else {
       if not @skip_to(fragment.before()) or @is_full() { return false }
-      @entries.push(:line(Line {
-        number: fragment.line,
-        offset: fragment.offset,
-        bytes: fragment.bytes,
-      }))
+      @entries.push(:line(line_starting_with(fragment)))
     }
 
     @bytes += fragment.bytes.size
@@ -63,6 +60,15 @@ fn Collector.add(edit self, fragment: Fragment) -> Bool {
 
   @reached = fragment.after()
   true
+}
+
+fn line_starting_with(fragment: Fragment) -> Line {
+  Line {
+    number: fragment.line,
+    offset: fragment.offset,
+    bytes: fragment.bytes,
+    is_error: fragment.is_error,
+  }
 }
 
 // Adds the gap that ends at `boundary`, if there is one. Returns false if there's no room for it.
@@ -75,6 +81,7 @@ fn Collector.skip_to(edit self, boundary: Boundary) -> Bool {
     last_line: boundary.lines,
     offset: @reached.offset,
     size: boundary.offset - @reached.offset,
+    error_lines: boundary.errors - @reached.errors,
   }))
 
   @reached = boundary

@@ -13,6 +13,7 @@ pub data Summary {
   status: Status,
   size: Int,
   lines: Int,
+  error_lines: Int,
   kept_bytes: Int,
   policy: Policy,
 }
@@ -26,6 +27,7 @@ pub fn summary(id: Str, log: JobLog) -> Summary {
     status: log.status,
     size: log.size,
     lines: log.line_count(),
+    error_lines: log.error_count(),
     kept_bytes: log.kept_bytes,
     policy: log.policy,
   }
@@ -45,7 +47,14 @@ pub type Entry = line(ShownLine) | gap(Gap)
 pub Entry is Json { tag = :member("type") }
 
 // A line has `text` if it's valid UTF-8, and otherwise `base64`, so its bytes are exact either way.
-pub data ShownLine { number: Int, offset: Int, text: Text?, base64: List<u8>?, is_complete: Bool }
+pub data ShownLine {
+  number: Int,
+  offset: Int,
+  text: Text?,
+  base64: List<u8>?,
+  is_error: Bool,
+  is_complete: Bool,
+}
 
 pub fn lines(log: JobLog, excerpt: Excerpt) -> Lines {
   entries = excerpt.entries.map(entry => match entry {
@@ -63,6 +72,7 @@ fn shown_line(log: JobLog, line: Line) -> ShownLine {
     offset: line.offset,
     text,
     base64: if text is none { line.bytes } else { none },
+    is_error: line.is_error,
     is_complete: line.number <= log.complete_lines(),
   }
 }

@@ -1,0 +1,27 @@
+// Finding an error marker in a line that arrives in parts. The line's start may have been trimmed
+// by the time its end comes, so the search keeps the few bytes that it needs.
+import server/store
+
+const max_marker_bytes = 64
+
+pub type Marker = Text
+  where 1 <= it.size <= max_marker_bytes and not it.has('\n'), "must be 1 to 64 bytes on one line"
+
+pub type Markers = List<Marker> where it.size <= 16, "can't have more than 16 markers"
+
+pub type Search {
+  pub readonly is_found: Bool = false,
+  last_bytes: List<u8> = [],  // A marker that ends in the next part may start in these.
+}
+
+pub Search is store.Row
+
+pub fn Search.new() -> Search { Search {} }
+
+pub fn Search.add(edit self, markers: [Marker], part: [u8]) {
+  if @is_found { return }
+
+  window = concat([@last_bytes, part])
+  @is_found = markers.any(marker => window.contains(marker))
+  @last_bytes = copy window.last_items(max_marker_bytes - 1)
+}

@@ -104,7 +104,7 @@ fn JobLog.add_part(edit self, part: [u8]) -> Fragment {
 
 // Returns how many bytes at the end of the log to pin.
 fn JobLog.end_line(edit self) -> Size {
-  pinned = @pins.add_line(@policy, @open_line_size)
+  pinned = @pins.add_line(@policy, @open_line_size, @marker_search.is_found)
   @ended_lines += 1
   @ended_errors = @error_count()
   @open_line_size = 0

@@ -1,4 +1,5 @@
 // These tests run the real server on a simulated network, disk and clock.
+import json
 import tasks
 import server/scenarios { Reply, TestClient, anonymous, as_user, checkpoint, kill, start, wait }
 
@@ -322,5 +323,56 @@ test "a gap counts its errors, even one whose marker came after its line was dro
 
     _ = append(43, "OR\nok\n")
     expect listing(lines()) == "[1-2]3:ok\n" and lines().int_at("entries.0.error_lines") == 2
+  })
+}
+
+// Appends each word as a line, to a log whose errors are marked by "!", and lists what survives.
+// There are 3 bytes for the opening and 3 for the ending, and a line of context.
+fn survivors(allowance: Int, words: Str) -> Text {
+  _ = create(
+    json.object()
+      .put("allowance", allowance)
+      .put("opening_bytes", 3)
+      .put("ending_bytes", 3)
+      .put("context_lines", 1)
+      .put("error_markers", ["!"])
+      .finish()
+  )
+
+  var offset = 0
+  for word in words.words() { offset = append(offset, "{word}\n").int_at("size") }
+  listing(lines()).replace("\n", " ")
+}
+
+test "the passages around errors are kept, and the ending gets the room that they leave"
+    with scenarios {
+  with_server(() => {
+    expect survivors(18, "aa bb cc d! ee ff gg hh ii") == "1:aa [2-2]3:cc 4:d! 5:ee [6-7]8:hh 9:ii "
+  })
+}
+
+test "when passages compete, the earliest is kept" with scenarios {
+  with_server(() => {
+    expect survivors(15, "aa bb cc d! ee ff g! hh ii") == "1:aa [2-2]3:cc 4:d! 5:ee [6-8]9:ii "
+    expect lines().int_at("entries.5.error_lines") == 1
+  })
+}
+
+test "passages that overlap share their lines" with scenarios {
+  with_server(() => {
+    expect survivors(18, "aa b! cc d! ee ff gg hh") == "1:aa 2:b! 3:cc 4:d! 5:ee [6-7]8:hh "
+  })
+}
+
+test "an error survives neighbors that are too long to keep" with scenarios {
+  with_server(() => {
+    long = "x".repeat(20)
+    expect survivors(15, "aa {long} c! {long} ee") == "1:aa [2-2]3:c! [4-4]5:ee "
+  })
+}
+
+test "an error that's too long to keep leaves its room to later ones" with scenarios {
+  with_server(() => {
+    expect survivors(15, "aa bbbbbbbbb! cc dd e! ff gg hh") == "1:aa [2-3]4:dd 5:e! 6:ff [7-7]8:hh "
   })
 }

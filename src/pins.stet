@@ -1,22 +1,57 @@
-// Chooses the lines that trimming may never drop, which are called pinned. A line is judged by its
-// size as it ends, so the choice doesn't depend on how the log was cut into pieces.
+// Chooses the lines that trimming may never drop, which are called pinned: the opening, and the
+// passages around errors. A line is judged by its size as it ends, so the choice doesn't depend on
+// how the log was cut into pieces. Nothing is ever unpinned, so the earliest passages win.
 import server/store
-import ./policy { Policy }
+import ./policy { ContextLines, Policy }
 
 pub type Pins {
   pub readonly bytes: Size = 0,  // The size of all the pinned lines.
   is_in_opening: Bool = true,
+  lines_owed: ContextLines = 0,  // How many more lines belong to the last error's passage.
+  lead_up: List<Size> = [],  // The sizes of the last few lines since a pinned one, oldest first.
 }
 
 pub Pins is store.Row
 
 pub fn Pins.new() -> Pins { Pins {} }
 
-// Takes the log's next complete line. Returns how many bytes at the end of the log to pin.
-pub fn Pins.add_line(edit self, policy: Policy, size: Size) -> Size {
-  @is_in_opening = @is_in_opening and @bytes + size <= policy.opening_bytes
-  if not @is_in_opening { return 0 }
+// How many more bytes can be pinned without taking the ending's share.
+fn Pins.room(self, policy: Policy) -> Int { policy.allowance - policy.ending_bytes - @bytes }
 
-  @bytes += size
-  size
+// Takes the log's next complete line. Returns how many bytes at the end of the log to pin.
+//
+// A passage has its error line, then the lines before it, nearest first, and then those after it.
+// On each side it stops at the first line that doesn't fit. The lines before are still stored if
+// they fit, since the ending has the use of all the room that isn't pinned yet.
+pub fn Pins.add_line(edit self, policy: Policy, size: Size, is_error: Bool) -> Size {
+  room = @room(policy)
+  @is_in_opening = @is_in_opening and @bytes + size <= policy.opening_bytes
+  is_wanted = @is_in_opening or is_error or @lines_owed > 0
+  if not is_wanted or size > room {
+    @pass_over(policy, size)
+    return 0
+  }
+
+  pinned = size + if is_error { last_lines_within(@lead_up, room - size) } else { 0 }
+  @bytes += pinned
+  @lines_owed = if is_error { policy.context_lines } else { max(@lines_owed - 1, 0) }
+  @lead_up.clear()
+  pinned
+}
+
+fn Pins.pass_over(edit self, policy: Policy, size: Size) {
+  @lines_owed = 0
+  @lead_up.push(size)
+  if @lead_up.size > policy.context_lines { _ = @lead_up.remove(0) }
+}
+
+// The total size of as many of the last lines as fit in `room`.
+fn last_lines_within(sizes: [Size], room: Size) -> Size {
+  var total: Size = 0
+  for size in reverse sizes {
+    if size > room - total { break }
+    total += size
+  }
+
+  total
 }

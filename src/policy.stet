@@ -9,14 +9,17 @@ const default_allowance = 4 << 20
 
 pub type ByteCount = Int where 0 <= it <= max_allowance
 pub type Allowance = Int where 1 <= it <= max_allowance
+pub type ContextLines = Int where 0 <= it <= 200
 
 // `opening_bytes` is the most that the opening takes, and `ending_bytes` is the least room that's
-// left for the ending. A line is an error if it contains one of `error_markers`.
+// left for the ending. A line is an error if it contains one of `error_markers`, and its passage
+// has up to `context_lines` on each side of it.
 pub data Policy {
   allowance: Allowance,
   opening_bytes: ByteCount,
   ending_bytes: ByteCount,
   error_markers: Markers,
+  context_lines: ContextLines,
 } where opening_bytes + ending_bytes <= allowance
 
 pub Policy is Json
@@ -27,6 +30,7 @@ pub data Wanted is Json {
   opening_bytes: ByteCount? = none,
   ending_bytes: ByteCount? = none,
   error_markers: Markers = ["ERROR"],
+  context_lines: ContextLines = 5,
 }
 
 pub fn Wanted.to_policy(self) -> Policy {
@@ -36,5 +40,11 @@ pub fn Wanted.to_policy(self) -> Policy {
     fail error.bad_request("opening_bytes and ending_bytes add up to more than the allowance.")
   }
 
-  Policy { allowance: @allowance, opening_bytes, ending_bytes, error_markers: @error_markers }
+  Policy {
+    allowance: @allowance,
+    opening_bytes,
+    ending_bytes,
+    error_markers: @error_markers,
+    context_lines: @context_lines,
+  }
 }

@@ -273,6 +273,7 @@ test "a log that outgrows its allowance keeps its opening and its ending" with s
     expect inside.json_at("entries")
       == `[{"type":"gap","first_line":2,"last_line":3,"offset":3,"size":6,"error_lines":0}]`
     expect inside.int_at("next") == 4
+    expect listing(lines("from=4&limit=1")) == "4:dd\n"
   })
 }
 

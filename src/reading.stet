@@ -71,9 +71,10 @@ fn line_starting_with(fragment: Fragment) -> Line {
   }
 }
 
-// Adds the gap that ends at `boundary`, if there is one. Returns false if there's no room for it.
+// Adds the gap that ends at `boundary`, if there is one and it was asked for. Returns false if
+// there's no room for it.
 fn Collector.skip_to(edit self, boundary: Boundary) -> Bool {
-  if boundary.offset == @reached.offset { return true }
+  if boundary.offset == @reached.offset or boundary.lines < @from { return true }
   if @is_full() { return false }
 
   @entries.push(:gap(Gap {

@@ -11,7 +11,7 @@ pub type LogId = Text where 1 <= it.size <= 200 and it.bytes.all(byte => id_byte
 
 pub type PageSize = Int where 1 <= it <= 1 << 20
 
-pub type Status = growing | finished
+pub type Status = growing | finished | deleted
 
 pub type JobLog {
   pub readonly runner: Text,
@@ -55,6 +55,13 @@ pub fn JobLog.has_news(self, line: LineNumber, seen_size: Size) -> Bool {
 }
 
 pub fn JobLog.finish(edit self) { @status = :finished }
+
+// Marks the log as deleted, and counts `removed` as gone from its pages.
+pub fn JobLog.delete(edit self, removed: Size) {
+  @status = :deleted
+  @kept_bytes -= removed
+  @marker_search = Search()  // It holds some of the last line.
+}
 
 // The number of the page that covers `offset`.
 pub fn JobLog.page_at(self, offset: Int) -> Int { offset / @page_size }

@@ -377,3 +377,20 @@ test "an error that's too long to keep leaves its room to later ones" with scena
     expect survivors(15, "aa bbbbbbbbb! cc dd e! ff gg hh") == "1:aa [2-3]4:dd 5:e! 6:ff [7-7]8:hh "
   })
 }
+
+test "a deleted log is gone for good, and its neighbor is untouched" with scenarios {
+  with_server(() => {
+    ann = client("ann")
+    _ = create()
+    _ = append(0, "one\n")
+    _ = ann.put("/logs/job2", `{}`)
+    _ = ann.post("/logs/job2/bytes?offset=0", "other\n", :text)
+    for name in ["bo", "eve"] { expect client(name).delete("/logs/job").status() == 403 }
+
+    (followed, waited) = follow_during("from=2", () => { _ = ann.delete("/logs/job") })
+    expect followed.status() == 410 and waited == 5.5s
+    expect [lines(), append(0, "one\n"), finish(4), create()].all(reply => reply.status() == 410)
+    expect ann.delete("/logs/job").status() == 204 and ann.delete("/logs/job3").status() == 404
+    expect listing(ann.get("/logs/job2/lines")) == "1:other\n"
+  })
+}

@@ -41,6 +41,8 @@ pub fn pin_from(edit fragments: List<Fragment>, offset: Int) {
 // The fragments are in the order of their offsets.
 pub data Page { fragments: List<Fragment> = [] }
 
+pub fn Page.size(self) -> Int { @fragments.sum(fragment => fragment.bytes.size) }
+
 // Adds the log's next fragment. A line that arrives in many pieces is stored as if it came in one.
 pub fn Page.add(edit self, take fragment: Fragment) {
   if edit @fragments.last() is some(last) and last.line == fragment.line {

@@ -16,6 +16,7 @@ const max_piece_bytes = 1 << 20
 pub fn add_routes(edit router: http.Router<Text>) {
   router.write("PUT /logs/:id", create)
   router.write("POST /logs/:id/finish", finish)
+  router.write("DELETE /logs/:id", delete)
   router.with(http.Options { max_body: max_piece_bytes }, group => {
     group.write("POST /logs/:id/bytes", append)
   })
@@ -24,8 +25,8 @@ pub fn add_routes(edit router: http.Router<Text>) {
 fn create(runner: Runner, request: Request, id: LogId, wanted: Wanted) -> Response {
   chosen = wanted.to_policy()
   database.write(request, runner.caller, (state, tx) => {
-    if state.logs.get(id) is some(existing) {
-      access.check_may_change(existing, tx)
+    if state.logs.has(id) {
+      existing = own_log(state, tx, id)
       if existing.policy != chosen {
         fail error.conflict("This log exists with another policy.", code: "other_policy")
       }
@@ -62,6 +63,26 @@ fn finish(runner: Runner, request: Request, id: LogId, stated: Finish) -> Respon
     state.logs.put(id, log)
     http.json_of(200, summary(id, log))
   })
+}
+
+const pages_per_removal = 64
+
+// A log's row outlasts it, so that its id is never used again, and a late piece can't land in
+// another job's log. Its pages go a few at a time, so as not to hold up other runners. If that's
+// cut short, the log is already unreadable, and a repeat removes the rest.
+fn delete(runner: Runner, id: LogId) {
+  loop {
+    is_empty = database.change(runner.caller, (state, tx) => {
+      var log = error.found(state.logs.get(id))
+      access.check_may_change(log, tx)
+      removed = state.pages.remove_range(:under(id), pages_per_removal)
+      log.delete(removed.sum(((_, stored)) => stored.size()))
+      state.logs.put(id, log)
+      removed.size < pages_per_removal
+    })
+
+    if is_empty { return }
+  }
 }
 
 fn own_log(state: State, tx: Tx, id: Str) -> JobLog {

@@ -29,7 +29,14 @@ pub State is store.Tables
 
 pub const database = saved_state.Database<State>.new()
 
-pub fn State.log(self, id: Str) -> JobLog { error.found(@logs.get(id)) }
+pub fn State.log(self, id: Str) -> JobLog {
+  log = error.found(@logs.get(id))
+  if log.status is :deleted {
+    fail error.new(410, "This log was deleted.", code: "deleted")
+  }
+
+  log
+}
 
 pub State is saved_state.Stored {
   // If a rule is broken, nothing is saved.

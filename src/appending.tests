@@ -1,5 +1,6 @@
 // These tests send generated logs in generated pieces, and compare what's served with the model.
 import random
+import server/saved_state
 import ./model { Rules }
 import ./policy { Policy }
 import ./reading { Entry, Gap, Limits, Line }
@@ -24,7 +25,13 @@ fn Trial.new(rules: Rules, page_size: Int) -> Trial {
 fn Trial.send(edit self, fresh: [u8], repeated: Int = 0) {
   offset = @output.size - repeated
   @output.extend(fresh)
+  before = copy @state
   append(edit @log, edit @state.pages, "job", offset, @output[offset..])
+  @state.logs.put("job", @log)
+
+  var tx = saved_state.fake_tx("ann", Moment.epoch())
+  saved_state.run_rules(before, @state, edit tx)
+  expect tx.broken_rule is none
 }
 
 fn Trial.expected(self) -> List<Entry> {
@@ -85,8 +92,7 @@ fn Trial.check(self) {
 
   // The pages hold nothing but what's served.
   served_bytes = expected.sum(entry => if entry is :line(line) { line.bytes.size } else { 0 })
-  stored_bytes =
-    @state.pages.all().values().sum(stored => stored.fragments.sum(it => it.bytes.size))
+  stored_bytes = @state.pages.all().values().sum(stored => stored.size())
   expect stored_bytes == served_bytes and @log.kept_bytes == served_bytes
   expect stored_bytes <= @rules.allowance and @log.size == @output.size
 }

@@ -43,6 +43,11 @@ pub data Page { fragments: List<Fragment> = [] }
 
 pub fn Page.size(self) -> Int { @fragments.sum(fragment => fragment.bytes.size) }
 
+pub fn Page.fragment_at(self, offset: Int) -> read Fragment? {
+  found = try @fragments.get(@fragments.partition_point(fragment => fragment.offset < offset))
+  if found.offset == offset { found } else { none }
+}
+
 // Adds the log's next fragment. A line that arrives in many pieces is stored as if it came in one.
 pub fn Page.add(edit self, take fragment: Fragment) {
   if edit @fragments.last() is some(last) and last.line == fragment.line {

@@ -41,10 +41,61 @@ pub fn State.log(self, id: Str) -> JobLog {
 pub State is saved_state.Stored {
   // If a rule is broken, nothing is saved.
   fn rules(before: State, after: State, edit tx: Tx) {
-    State { logs, pages: _ } = after  // A new table won't compile until it's listed here.
+    State { logs, pages } = after  // A new table won't compile until it's listed here.
 
     by_its_runner = logs.all_old_rows(before.logs, log => log.runner == tx.user_id)
       and logs.all_new_values(before.logs, log => log.runner, runner => runner == tx.user_id)
+      and pages.all_changes(
+        before.pages,
+        ((id, _), _, _) => logs.get(id) is some(log) and log.runner == tx.user_id,
+      )
     tx.guard_rule("only its runner changes a log", by_its_runner)
+
+    only_grows = logs.all_changes(before.logs, (_, earlier, later) => match (earlier, later) {
+      (some(was), some(log)) =>
+        log.size == was.size or (log.size > was.size and was.status is :growing)
+      (_, log) => log is not none
+    })
+
+    tx.guard_rule("a log never shrinks, and grows only until it's finished", only_grows)
+
+    within_allowance = logs.all_changes(before.logs, (_, _, later) => {
+      later is not some(log) or log.kept_bytes <= log.policy.allowance
+    })
+
+    tx.guard_rule("a log keeps no more than its allowance", within_allowance)
+
+    is_counted = pages.total_change(before.pages, stored => stored.size())
+      == logs.total_change(before.logs, log => log.kept_bytes)
+    tx.guard_rule("kept_bytes counts what the pages hold", is_counted)
+
+    is_faithful = pages.all_changes(before.pages, ((id, _), earlier, later) => {
+      stored_size = before.logs.get(id)?.size else 0
+      later is not some(stored) or agrees_with(stored, earlier else Page {}, stored_size)
+    })
+
+    tx.guard_rule("stored bytes keep their values, offsets and line numbers", is_faithful)
+
+    pins_hold = pages.all_changes(before.pages, ((id, _), earlier, later) => {
+      logs.get(id)?.status == :deleted or keeps_pins_of(later else Page {}, earlier else Page {})
+    })
+
+    tx.guard_rule("the opening and the passages stay until their log is deleted", pins_hold)
   }
+}
+
+// Whether every fragment that starts before `stored_size` was in `earlier`, and has at most grown.
+fn agrees_with(later: Page, earlier: Page, stored_size: Int) -> Bool {
+  later.fragments.all(fragment => {
+    fragment.offset >= stored_size
+      or (earlier.fragment_at(fragment.offset) is some(was)
+        and was.line == fragment.line
+        and fragment.bytes.starts_with(was.bytes))
+  })
+}
+
+fn keeps_pins_of(later: Page, earlier: Page) -> Bool {
+  earlier.fragments.all(
+    was => not was.is_pinned or later.fragment_at(was.offset)?.is_pinned == true
+  )
 }

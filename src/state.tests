@@ -1,0 +1,68 @@
+// These tests break each rule in `State.rules` on purpose. The routes never do, so nothing else
+// would notice if a rule were weakened or removed.
+import ./appending
+import ./policy { Wanted }
+
+const first_page = ("job", 0)
+
+// Makes an edit to Ann's log, and returns the name of the rule that it breaks, or "none". The log
+// has an allowance of 12 bytes, and two lines of 3, of which the first is its opening.
+fn broken_by(
+  user_id: Str = "ann",
+  is_finished: Bool = false,
+  make_edit: fn(edit JobLog, edit Pages),
+) -> Text {
+  var before = State {}, log = JobLog("ann", Wanted { allowance: 12 }.to_policy())
+  appending.append(edit log, edit before.pages, "job", 0, "aa\nbb\n")
+  if is_finished { log.finish() }
+  before.logs.put("job", log)
+
+  var after = copy before, tx = saved_state.fake_tx(user_id, Moment.epoch())
+  make_edit(edit log, edit after.pages)
+  after.logs.put("job", log)
+  saved_state.run_rules(before, after, edit tx)
+  if tx.broken_rule is some(rule) { "{rule}" } else { "none" }
+}
+
+fn append_line(edit log: JobLog, edit pages: Pages) {
+  appending.append(edit log, edit pages, "job", 6, "cc\n") catch why { panic("{why}") }
+}
+
+fn edit_page(edit pages: Pages, change: fn(edit Page)) { expect pages.update(first_page, change) }
+
+test "only its runner changes a log" {
+  expect broken_by(make_edit: append_line) == "none"
+  expect broken_by("bo", make_edit: (log, _) => log.finish()).contains("only its runner")
+  expect broken_by("bo", make_edit: (_, pages) => pages.remove(first_page))
+    .contains("only its runner")
+}
+
+test "a log never shrinks, and grows only until it's finished" {
+  expect broken_by(make_edit: (log, _) => log = JobLog("ann", log.policy)).contains("never shrinks")
+  expect broken_by(is_finished: true, make_edit: (log, _) => { _ = log.extend("c") })
+    .contains("never shrinks")
+}
+
+test "a log keeps no more than its allowance, and counts what it keeps" {
+  expect broken_by(make_edit: (log, _) => { _ = log.extend("1234567") }).contains("allowance")
+  expect broken_by(make_edit: (log, _) => { _ = log.extend("123456") }).contains("kept_bytes")
+}
+
+test "stored bytes keep their values, offsets and line numbers" {
+  damage = each(0..3)
+  broken = broken_by(make_edit: (_, pages) => edit_page(edit pages, stored => match damage {
+    0 => stored.fragments[1].bytes[0] = 'X'
+    1 => stored.fragments[1].offset = 4
+    else => stored.fragments[1].line = 3
+  }))
+
+  expect broken.contains("stored bytes")
+}
+
+test "what's pinned stays pinned" {
+  broken = broken_by(make_edit: (_, pages) => {
+    edit_page(edit pages, stored => stored.fragments[0].is_pinned = false)
+  })
+
+  expect broken.contains("the opening")
+}

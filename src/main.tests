@@ -1,7 +1,11 @@
 // These tests run the real server on a simulated network, disk and clock.
 import json
 import tasks
-import server/scenarios { Reply, TestClient, anonymous, as_user, checkpoint, kill, start, wait }
+import server/access_test { Customer }
+import server/request_search
+import server/scenarios {
+  Reply, TestClient, anonymous, as_user, checkpoint, kill, power_loss, start, wait,
+}
 
 fn token_of(name: Str) -> Text { "{name}-0123456789abcdef" }
 
@@ -393,4 +397,53 @@ test "a deleted log is gone for good, and its neighbor is untouched" with scenar
     expect ann.delete("/logs/job").status() == 204 and ann.delete("/logs/job3").status() == 404
     expect listing(ann.get("/logs/job2/lines")) == "1:other\n"
   })
+}
+
+// This runs many times, with a crash, a power loss, a full disk or a failed sync at each write in
+// turn. The pieces trim the log, and pin a line that an earlier piece stored.
+test "whatever fails, an acknowledged piece is kept and a resend isn't appended twice"
+    with scenarios {
+  with_server(() => {
+    _ = create(`{"allowance":20,"opening_bytes":3,"ending_bytes":3,"context_lines":1}`)
+    pieces = [(0, "aa\nbb\ncc\nERR"), (12, "OR\ndd\nee\nf"), (22, "f\ngg\n")]
+    replies = simulate(() => pieces.map(((offset, piece)) => append(offset, piece)))
+
+    size = client("eve").get("/logs/job").int_at("size")
+    expect [0, 12, 22, 27].has(size)
+    for reply in replies {
+      if reply.end is :status(200) { expect size >= reply.int_at("size") }
+    }
+
+    for (offset, piece) in pieces { expect append(offset, piece).status() == 200 }
+    power_loss()
+    start([])
+    expect listing(lines()) == "1:aa\n[2-2]3:cc\n4:ERROR\n5:dd\n[6-7]8:gg\n"
+  })
+}
+
+test "a reader sees a log between appends, and never halfway through one" with scenarios {
+  with_server(() => {
+    _ = create(`{"allowance":9,"opening_bytes":3}`)
+    _ = append(0, "aa\nbb\ncc\n")
+    (_, seen) = simulate(only: [], () => tasks.all(() => append(9, "dd\nee\n"), () => lines()))
+    expect [(9, "1:aa\n2:bb\n3:cc\n"), (15, "1:aa\n[2-3]4:dd\n5:ee\n")].has(
+      (seen.int_at("size"), listing(seen))
+    )
+  })
+}
+
+// The search below makes up its requests from these, on a log that's small enough to be trimmed.
+fn set_up_runner(name: Str) -> Customer {
+  runner = client(if name == access_test.names[0] { "ann" } else { "bo" })
+  _ = runner.put("/logs/{name}", `{"allowance":24,"context_lines":1}`)
+  _ = runner.post("/logs/{name}/bytes?offset=0", "aa\nbb\nERROR\ncc\ndd\nee\nff\ngg\n", :text)
+  _ = runner.post("/logs/{name}/bytes?offset=27", "hh", :text)
+  _ = runner.get("/logs/{name}/follow?wait=0")
+  _ = runner.put("/logs/{name}-done", `{}`)
+  _ = runner.post("/logs/{name}-done/finish", `{"size":0}`)
+  Customer { people: [runner] }
+}
+
+test "no sequence of requests breaks a rule or panics" (seed: request_search.Seed) with scenarios {
+  request_search.run(with_server, seed, set_up_runner)
 }

@@ -65,11 +65,15 @@ fn add_fragments(log: JobLog, edit pages: Pages, id: Str, fragments: [Fragment])
 }
 
 fn trim(edit log: JobLog, edit pages: Pages, id: Str) {
+  // Each search resumes here, or it would have to step over every page that was just removed.
+  var from = 0
   loop {
-    [(key, oldest)] = pages.all_with_key(it => it.trimmable, id).limit(1).to_list() else return
+    trimmable = pages.all_with_key(it => it.trimmable, id).from((id, from))
+    [(key, oldest)] = trimmable.limit(1).to_list() else return
     trimmed = log.trim(oldest)
     if trimmed.fragments.size == oldest.fragments.size { return }
 
     if trimmed.fragments.is_empty() { pages.remove(key) } else { pages.put(key, trimmed) }
+    from = key.1 + 1
   }
 }

@@ -23,13 +23,17 @@ fn main() {
   host = settings.host("HOST") else "127.0.0.1"
   port = settings.port("PORT") else 8080
   tokens = access.tokens_from_env()
-  http_config = http.Config { max_body: 65_536, logged_params: ["id"] }
+
+  // A piece of a million blank lines, or a line of 32 MiB, can take over a second. A piece that's
+  // refused for its cost would be refused every time, and its log would be stuck.
+  http_config = http.Config { max_body: 65_536, cpu: 10s, logged_params: ["id"] }
 
   // Check the settings first, since opening the data may upgrade it, and that can't be undone.
   http_config.validate(host)
 
-  // A stored response would hide how a log has grown since, so idempotency keys are ignored.
-  options = saved_state.Options { idempotency_key_ttl: 0s }
+  // A stored response would hide how a log has grown since, so idempotency keys are ignored. The
+  // largest change pins a whole allowance, and stores a million lines as well.
+  options = saved_state.Options { idempotency_key_ttl: 0s, max_change_bytes: 256 << 20 }
   with saved_state.Store = saved_state_disk.open(database, options) {
     cores.each(config.core_count(port), _ => {
       http.serve(

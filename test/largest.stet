@@ -1,0 +1,148 @@
+// Runs the built server on real sockets and files, with the largest and most awkward logs that its
+// limits allow. Tests of behavior, races and failures are in src/main.tests.
+import exec
+import json { Json }
+import settings
+import web
+
+const token = "0123456789abcdef-runner"
+const max_piece = 1 << 20
+const max_allowance = 32 << 20
+
+data Entry { kind: Text, number: Int = 0, text: Text = "", first_line: Int = 0, last_line: Int = 0 }
+Entry is Json { kind as "type" }
+data Lines is Json { entries: List<Entry>, size: Int }
+data Summary is Json { size: Int, lines: Int, kept_bytes: Int }
+
+fn check(holds: Bool, what: Str) {
+  if not holds { panic("expected that {what}") }
+}
+
+// Starts the server, and waits until it says that it's ready.
+fn start() -> exec.Child {
+  program = settings.program("PROGRAM") else panic("PROGRAM isn't set")
+  options = exec.Start {
+    output: :pipe,
+    error: :inherit,
+    env: [exec.Variable { name: "RUNNER_TOKENS", value: "runner:{token}" }],
+    overrides: exec.any_environment(),
+  }
+
+  :started(server) = exec.start(program, options) else panic("the server didn't start")
+  if Exec.stream(server, :output)?.next() is none { panic("the server didn't start") }
+  server
+}
+
+fn create(api: web.Client, id: Str, policy: Str) {
+  _ = api.request("/logs/{id}", web.Request {
+    method: "PUT",
+    body: :bytes("application/json", policy),
+  })
+}
+
+fn append(api: web.Client, id: Str, offset: Int, piece: [u8]) -> Summary {
+  reply = api.post("/logs/{id}/bytes?offset={offset}", :bytes("application/octet-stream", piece))
+  json.decode<Summary>(reply.body)
+}
+
+// Sends `output` in the largest pieces, and resends each of them.
+fn send_all(api: web.Client, id: Str, output: [u8]) -> Summary {
+  for offset in 0..output.size by max_piece {
+    for _ in 0..2 {
+      _ = append(api, id, offset, output[offset..].first_items(max_piece))
+    }
+  }
+
+  summary = api.get_json<Summary>("/logs/{id}")
+  check(summary.size == output.size, "{id} has each byte once")
+  summary
+}
+
+fn read(api: web.Client, path: Url) -> List<Entry> {
+  json.decode<Lines>(api.request(path, web.Request { max_body: 256 << 20 }).body).entries
+}
+
+fn build_line(number: Int) -> Text {
+  "{if number % 100_000 == 0 { "ERROR" } else { "built" }} step {number} of a long job, with some words to fill its line\n"
+}
+
+fn send_long_build(api: web.Client) {
+  var output = ""
+  for number in 1..=1_050_000 { output.add(build_line(number)) }
+  create(api, "build", "\{\"allowance\":{max_allowance}}")
+  kept = send_all(api, "build", output).kept_bytes
+  check(max_allowance - 100 < kept <= max_allowance, "the build fills its allowance")
+}
+
+fn check_long_build(api: web.Client) {
+  passage = read(api, "/logs/build/lines?from=299000&limit=13")
+  check(
+    passage[0].last_line == 299_994 and passage[12].first_line == 300_006,
+    "gaps surround a passage",
+  )
+  for at in 1..12 {
+    check(passage[at].text == build_line(299_994 + at), "a passage is intact")
+  }
+
+  ending = read(api, "/logs/build/lines?from=-10000&limit=10000")
+  check(ending.size == 10_000, "the ending is there")
+  for entry in ending {
+    check(entry.text == build_line(entry.number), "the ending is intact")
+  }
+}
+
+// JSON takes six bytes for each of this line's.
+fn try_longest_line(api: web.Client) {
+  line = "\u{1}".repeat(max_allowance)
+  create(api, "long", "\{\"allowance\":{max_allowance}}")
+  _ = send_all(api, "long", line)
+  check(read(api, "/logs/long/follow")[0].text == line, "the longest line is served")
+  check(append(api, "long", max_allowance, "x\nok\n").kept_bytes == 3, "a byte more drops it")
+}
+
+fn try_longest_error(api: web.Client) {
+  create(api, "error", "\{\"allowance\":{max_allowance},\"opening_bytes\":0,\"ending_bytes\":0}")
+  summary = send_all(api, "error", "x".repeat(max_allowance - 6) + "ERROR\nnext\n")
+  check(summary.kept_bytes == max_allowance, "the longest error is kept")
+  _ = api.request("/logs/error", web.Request { method: "DELETE" })
+}
+
+// Every other line is a passage, and so every other line is a gap.
+fn try_most_gaps(api: web.Client) {
+  create(api, "gaps", `{"allowance":1000000,"context_lines":0,"error_markers":["E"]}`)
+  check(send_all(api, "gaps", "E\n\n".repeat(700_000)).lines == 1_400_000, "each line is counted")
+  entries = read(api, "/logs/gaps/lines?from=200001&limit=10000")
+  check(entries.count(entry => entry.kind == "gap") == 5000, "each gap is described")
+}
+
+fn try_most_lines(api: web.Client) {
+  create(api, "blank", `{"allowance":1500000}`)
+  summary = send_all(api, "blank", "\n".repeat(3 * max_piece))
+  check(
+    summary.lines == 3 * max_piece and summary.kept_bytes == 1_500_000,
+    "blank lines are trimmed",
+  )
+}
+
+fn main() {
+  url = settings.url("URL") else panic("URL isn't set")
+  api = web.Client {
+    site: web.site(url),
+    auth: web.bearer_from_secret(copy token, url),
+    timeout: 60s,
+  }
+
+  var server = start()
+  send_long_build(api)
+
+  // The log is really on the disk.
+  _ = exec.stop(server, :kill, 0s)
+  server = start()
+  check_long_build(api)
+
+  try_longest_line(api)
+  try_longest_error(api)
+  try_most_gaps(api)
+  try_most_lines(api)
+  check(exec.stop(server, :term, 10s) is :exited(0), "the server stops cleanly")
+}

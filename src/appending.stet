@@ -13,6 +13,18 @@ pub table Refusal | message: Str {
 // Appends whatever part of `piece` lies past the end of the log. The rest is a repeat, and has to
 // match the bytes that are retained.
 pub fn append(edit log: JobLog, edit pages: Pages, id: Str, offset: Size, piece: [u8]) {
+  // Only the bytes past the end are appended, so a piece that's sent again changes nothing.
+  claim if succeeds { log.size == max(old log.size, offset + piece.size) }
+  claim if fails or offset + piece.size <= old log.size {
+    identical(log, old log) and identical(pages, old pages)
+  }
+
+  // A piece is refused for these reasons, and for no other.
+  claim fails
+    == (offset > old log.size
+      or differs_from_stored(old log, old pages, id, offset, piece)
+      or (old log.status is not :growing and offset + piece.size > old log.size))
+
   if offset > log.size { fail Refusal.ahead }
   if contradicts(log, pages, id, offset, piece) { fail Refusal.contradiction }
 
@@ -33,7 +45,19 @@ pub fn finish(edit log: JobLog, size: Size) {
   log.finish()
 }
 
+// Whether the piece differs from a byte in any page that covers some of what it repeats.
+spec fn differs_from_stored(log: JobLog, pages: Pages, id: Str, offset: Int, piece: [u8]) -> Bool {
+  repeated_end = min(offset + piece.size, log.size)
+  offset < repeated_end
+    and any number in offset / log.page_size..(repeated_end - 1) / log.page_size + 1 {
+      pages.row((id, number)) is some(stored)
+        and any fragment in stored.fragments { fragment.differs_from(offset, piece) }
+    }
+}
+
 fn contradicts(log: JobLog, pages: Pages, id: Str, offset: Size, piece: [u8]) -> Bool {
+  claim result == differs_from_stored(log, pages, id, offset, piece)
+
   repeated_end = min(offset + piece.size, log.size)
   if repeated_end <= offset { return false }
 

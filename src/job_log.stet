@@ -76,6 +76,8 @@ pub data Growth { fragments: List<Fragment>, pin_from: Int }
 
 // Counts `bytes` as the log's next ones, and cuts them at the end of each line and page.
 pub fn JobLog.extend(edit self, bytes: [u8]) -> Growth {
+  claim @size == old @size + bytes.size
+
   var fragments = List<Fragment>(), pin_from = @size, done = 0
   while done < bytes.size {
     in_page = bytes[done..].first_items(@page_size - @size % @page_size)

@@ -61,10 +61,21 @@ pub fn Page.add(edit self, take fragment: Fragment) {
 
 // Returns whether a piece that starts at `offset` differs from any byte that this page holds.
 pub fn Page.contradicts(self, offset: Size, piece: [u8]) -> Bool {
+  claim result == any fragment in @fragments { fragment.differs_from(offset, piece) }
+
   @fragments.any(fragment => fragment.contradicts(offset, piece))
 }
 
+// Whether the fragment and the piece have different bytes at some offset that they both cover.
+pub spec fn Fragment.differs_from(self, offset: Int, piece: [u8]) -> Bool {
+  any at in @offset..@offset + @bytes.size {
+    offset <= at < offset + piece.size and @bytes[at - @offset] != piece[at - offset]
+  }
+}
+
 fn Fragment.contradicts(self, offset: Size, piece: [u8]) -> Bool {
+  claim result == @differs_from(offset, piece)
+
   from = max(@offset, offset)
   to = min(@end(), offset + piece.size)
   from < to and @bytes[from - @offset..to - @offset] != piece[from - offset..to - offset]

@@ -27,6 +27,8 @@ pub type JobLog {
   pins: Pins = Pins(),
   last_dropped_line: LineNumber? = none,
 }
+  // The opening and the passages always leave the ending its share.
+  claim @pins.bytes + @policy.ending_bytes <= @policy.allowance
 
 pub JobLog is store.Row
 
@@ -77,6 +79,12 @@ pub data Growth { fragments: List<Fragment>, pin_from: Int }
 // Counts `bytes` as the log's next ones, and cuts them at the end of each line and page.
 pub fn JobLog.extend(edit self, bytes: [u8]) -> Growth {
   claim @size == old @size + bytes.size
+  claim @ended_lines == old @ended_lines + newlines(bytes)
+  claim result.fragments.flat_map(fragment => fragment.bytes) == bytes
+  claim every fragment in result.fragments {
+    is_cut_from(fragment, bytes, old @size, old @ended_lines)
+      and is_in_one_page(fragment, @page_size)
+  }
 
   var fragments = List<Fragment>(), pin_from = @size, done = 0
   while done < bytes.size {
@@ -93,6 +101,23 @@ pub fn JobLog.extend(edit self, bytes: [u8]) -> Growth {
   }
 
   Growth { fragments, pin_from }
+}
+
+spec fn newlines(bytes: [u8]) -> Int { bytes.count(byte => byte == '\n') }
+
+// Whether the fragment is part of one line of `piece`, and has the offset and the line number that
+// it should, given how many bytes and newlines came before the piece.
+spec fn is_cut_from(fragment: Fragment, piece: [u8], bytes_before: Int, lines_before: Int) -> Bool {
+  start = fragment.offset - bytes_before
+  end = start + fragment.bytes.size
+  0 <= start < end <= piece.size
+    and fragment.bytes == piece[start..end]
+    and fragment.line == lines_before + newlines(piece[..start]) + 1
+    and newlines(piece[start..end - 1]) == 0
+}
+
+spec fn is_in_one_page(fragment: Fragment, page_size: PageSize) -> Bool {
+  fragment.offset % page_size + fragment.bytes.size <= page_size
 }
 
 fn JobLog.add_part(edit self, part: [u8]) -> Fragment {
@@ -124,8 +149,33 @@ fn JobLog.end_line(edit self) -> Size {
 // Drops lines that aren't pinned, oldest first, until the log is within its allowance. It has to be
 // given the pages in order. Once part of a line is dropped, so is the rest, even if it comes later.
 pub fn JobLog.trim(edit self, stored: Page) -> Page {
+  // What survives is untouched, and includes all that's pinned.
+  claim every fragment in result.fragments { stored.fragments.has(fragment) }
+  claim every fragment in stored.fragments {
+    if fragment.is_pinned { result.fragments.has(fragment) }
+  }
+
+  // It drops enough, and begins on no line while the log is within its allowance.
+  claim @kept_bytes == old @kept_bytes - stored.size() + result.size()
+  claim @kept_bytes <= @policy.allowance or result.fragments.all(fragment => fragment.is_pinned)
+  claim if old @kept_bytes <= @policy.allowance {
+    every fragment in stored.fragments {
+      result.fragments.has(fragment) or old @last_dropped_line == fragment.line
+    }
+  }
+
   var survivors = List<Fragment>()
-  for fragment in stored.fragments {
+  for done, fragment in stored.fragments {
+    invariant @kept_bytes
+      == old @kept_bytes
+        - stored.fragments[..done].sum(it => it.bytes.size)
+        + survivors.sum(it => it.bytes.size)
+    invariant if old @kept_bytes <= @policy.allowance {
+      @last_dropped_line == old @last_dropped_line and every seen in stored.fragments[..done] {
+        survivors.has(seen) or old @last_dropped_line == seen.line
+      }
+    }
+
     is_due = @kept_bytes > @policy.allowance or @last_dropped_line == fragment.line
     if is_due and not fragment.is_pinned {
       @kept_bytes -= fragment.bytes.size

@@ -32,6 +32,11 @@ pub fn Fragment.after(self) -> Boundary {
 
 // Pins the fragments that start at or after `offset`, given some that are in order.
 pub fn pin_from(edit fragments: List<Fragment>, offset: Int) {
+  claim fragments.size == (old fragments).size
+  claim every at in 0..fragments.size {
+    fragments[at] == Fragment { ..(old fragments)[at], is_pinned: fragments[at].is_pinned }
+  }
+
   for at in reverse 0..fragments.size {
     if fragments[at].offset < offset { break }
     fragments[at].is_pinned = true
@@ -50,6 +55,13 @@ pub fn Page.fragment_at(self, offset: Int) -> read Fragment? {
 
 // Adds the log's next fragment. A line that arrives in many pieces is stored as if it came in one.
 pub fn Page.add(edit self, take fragment: Fragment) {
+  claim @fragments.flat_map(it => it.bytes)
+    == (old @fragments).flat_map(it => it.bytes) + fragment.bytes
+  claim @fragments.last()?.line == fragment.line
+  claim every at, was in old @fragments {
+    at < @fragments.size and @fragments[at].offset == was.offset and @fragments[at].line == was.line
+  }
+
   if edit @fragments.last() is some(last) and last.line == fragment.line {
     last.bytes.extend(fragment.bytes)
     last.is_error = fragment.is_error

@@ -24,6 +24,17 @@ fn Pins.room(self, policy: Policy) -> Int { policy.allowance - policy.ending_byt
 // On each side it stops at the first line that doesn't fit. The lines before are still stored if
 // they fit, since the ending has the use of all the room that isn't pinned yet.
 pub fn Pins.add_line(edit self, policy: Policy, size: Size, is_error: Bool) -> Size {
+  // Nothing is unpinned, and the ending's share is never taken.
+  claim @bytes == old @bytes + result
+  claim result == 0 or @bytes + policy.ending_bytes <= policy.allowance
+
+  // The opening is pinned, and so is a line of a passage that fits beside what came earlier.
+  spec is_opening = old @is_in_opening and old @bytes + size <= policy.opening_bytes
+  spec is_in_passage = is_error or old @lines_owed > 0
+  spec fits = old @bytes + size + policy.ending_bytes <= policy.allowance
+  claim if is_opening or (is_in_passage and fits) { result >= size } else { result == 0 }
+  claim is_error or result <= size
+
   room = @room(policy)
   @is_in_opening = @is_in_opening and @bytes + size <= policy.opening_bytes
   is_wanted = @is_in_opening or is_error or @lines_owed > 0
@@ -47,6 +58,11 @@ fn Pins.pass_over(edit self, policy: Policy, size: Size) {
 
 // The total size of as many of the last lines as fit in `room`.
 fn last_lines_within(sizes: [Size], room: Size) -> Size {
+  claim result <= room
+  claim any first in 0..sizes.size + 1 {
+    result == sizes[first..].sum() and (first == 0 or sizes[first - 1..].sum() > room)
+  }
+
   var total: Size = 0
   for size in reverse sizes {
     if size > room - total { break }

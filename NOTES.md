@@ -15,3 +15,16 @@
 5. Trimming keeps the opening and the ending, and a later error never pushes out an earlier one.
 6. Every line that's missing is in a gap that says what was there.
 7. Nobody reads a log without a token, and nobody but its runner changes it.
+
+## Other rules
+- Only `\n` ends a line. A `\r` is an ordinary byte, so a progress bar is one long line.
+- A marker matches its exact bytes, anywhere in a line. With no markers, nothing is an error.
+- Creating a log again gets 200 if the policy is the same, and otherwise 409 `other_policy`. A policy never changes.
+- Another runner's log gets 403 `not_yours`.
+- Asking for a line that was dropped returns the whole of its gap, which may start at lines that the reader has already seen. A gap that ends in an unfinished line is sent again as it grows.
+- Asking for a line past the end returns no entries, and isn't an error.
+- A line is always served whole, even if it's over the 1 MiB at which a reply stops.
+- The allowance counts a log's own bytes, and not what's stored about each line.
+- A log stays until its runner deletes it. A delete that's cut short leaves the log unreadable, and has to be repeated to free all of its space.
+- The `idempotency-key` header is ignored, since offsets do its job.
+- One token's name can have 1,000 followers waiting at once. More get 429.

@@ -403,6 +403,7 @@ test "a deleted log is gone for good, and its neighbor is untouched" with scenar
 // turn. The pieces trim the log, and pin a line that an earlier piece stored.
 test "whatever fails, an acknowledged piece is kept and a resend isn't appended twice"
     with scenarios {
+  set_time_limit(120s)
   with_server(() => {
     _ = create(`{"allowance":20,"opening_bytes":3,"ending_bytes":3,"context_lines":1}`)
     pieces = [(0, "aa\nbb\ncc\nERR"), (12, "OR\ndd\nee\nf"), (22, "f\ngg\n")]

@@ -4,42 +4,18 @@ import server/saved_state
 import ./model { Rules }
 import ./policy { Policy }
 import ./reading { Entry, Gap, Limits, Line }
+import ./replies
 import ./state { State }
 
-// One log in a store of its own, with everything that its job has printed so far.
-type Trial { rules: Rules, log: JobLog, state: State, output: List<u8> = [] }
+// What a job has done so far. The tests work out from this alone what its log should serve.
+data Job { id: Text, rules: Rules, output: List<u8> = [], is_finished: Bool = false }
 
-fn Trial.new(rules: Rules, page_size: Int) -> Trial {
-  policy = Policy {
-    allowance: rules.allowance,
-    opening_bytes: rules.opening,
-    ending_bytes: rules.ending,
-    error_markers: [rules.marker],
-    context_lines: rules.context,
-  }
-
-  Trial { rules, log: JobLog("ann", policy, page_size), state: State {} }
-}
-
-// Sends `fresh`, with the log's last `repeated` bytes in front of it.
-fn Trial.send(edit self, fresh: [u8], repeated: Int = 0) {
-  offset = @output.size - repeated
-  @output.extend(fresh)
-  before = copy @state
-  append(edit @log, edit @state.pages, "job", offset, @output[offset..])
-  @state.logs.put("job", @log)
-
-  var tx = saved_state.fake_tx("ann", Moment.epoch())
-  saved_state.run_rules(before, @state, edit tx)
-  expect tx.broken_rule is none
-}
-
-fn Trial.expected(self) -> List<Entry> {
+fn Job.expected(self) -> List<Entry> {
   lines = model.split_lines(@output)
   kept = model.survivors(lines, @rules)
   var entries = List<Entry>(), offset = 0
   for at, bytes in lines {
-    is_error = bytes.contains(@rules.marker)
+    is_error = @rules.is_error(bytes)
     if kept[at] {
       entries.push(:line(Line { number: at + 1, offset, bytes, is_error }))
     } else {
@@ -73,35 +49,99 @@ fn last_line(entry: Entry) -> Int {
   }
 }
 
+fn Job.line_count(self) -> Int { model.split_lines(@output).size }
+
+fn Job.complete_lines(self) -> Int {
+  if @is_finished { @line_count() } else { @output.count(byte => byte == '\n') }
+}
+
+// Several logs in one store.
+type Trial { jobs: List<Job> = [], state: State = State {} }
+
+fn Trial.start(edit self, id: Str, rules: Rules, page_size: Int) {
+  policy = Policy {
+    allowance: rules.allowance,
+    opening_bytes: rules.opening,
+    ending_bytes: rules.ending,
+    error_markers: rules.markers.map(marker => marker),
+    context_lines: rules.context,
+  }
+
+  @state.logs.insert(id, JobLog("ann", policy, page_size))
+  @jobs.push(Job { id, rules })
+}
+
+fn Trial.log(self, id: Str) -> JobLog { @state.logs.get(id) else panic("the log was started") }
+
+// Changes a log as a route does, and expects that to break no rule.
+fn Trial.change<E>(edit self, id: Str, make_change: fn(edit JobLog, edit Pages) fails E) {
+  before = copy @state
+  var log = @log(id)
+  make_change(edit log, edit @state.pages)
+  @state.logs.put(id, log)
+
+  var tx = saved_state.fake_tx("ann", Moment.epoch())
+  saved_state.run_rules(before, @state, edit tx)
+  expect tx.broken_rule is none
+}
+
+fn Trial.send(edit self, id: Str, offset: Int, piece: [u8]) {
+  @change(id, (log, pages) => append(edit log, edit pages, id, offset, piece))
+}
+
 // Reads from a line to the end, an excerpt at a time, as a client would.
-fn Trial.served(self, from: Int = 1, limits: Limits = Limits { entries: 1000 }) -> List<Entry> {
+fn Trial.served(
+  self,
+  job: Job,
+  from: Int = 1,
+  limits: Limits = Limits { entries: 1000 },
+) -> List<Entry> {
+  log = @log(job.id)
   var entries = List<Entry>(), next = from
   loop {
-    excerpt = reading.excerpt(@log, @state.pages, "job", next, limits)
+    excerpt = reading.excerpt(log, @state.pages, job.id, next, limits)
     expect excerpt.entries.size <= limits.entries
+    for shown in replies.lines(log, excerpt).entries {
+      if shown is :line(line) {
+        expect line.is_complete == (line.number <= job.complete_lines())
+      }
+    }
+
     entries.extend(excerpt.entries)
     last = excerpt.entries.last() else return entries
-    if last_line(last) == @log.line_count() { return entries }
+    if last_line(last) == log.line_count() {
+      expect excerpt.next == job.complete_lines() + 1
+      return entries
+    }
+
     next = excerpt.next
   }
 }
 
-fn Trial.check(self) {
-  expected = @expected()
-  expect @served() == expected
+fn Trial.check(self, job: Job) {
+  expected = job.expected()
+  expect @served(job) == expected
 
   // The pages hold nothing but what's served.
   served_bytes = expected.sum(entry => if entry is :line(line) { line.bytes.size } else { 0 })
-  stored_bytes = @state.pages.all().values().sum(stored => stored.size())
-  expect stored_bytes == served_bytes and @log.kept_bytes == served_bytes
-  expect stored_bytes <= @rules.allowance and @log.size == @output.size
+  expect @state.pages.all().under(job.id).values().sum(stored => stored.size()) == served_bytes
+  expect served_bytes <= job.rules.allowance
+
+  summary = replies.summary(job.id, @log(job.id))
+  expect summary.kept_bytes == served_bytes and summary.size == job.output.size
+  expect summary.lines == job.line_count()
+  expect summary.error_lines == model.split_lines(job.output).count(it => job.rules.is_error(it))
 }
+
+// Markers may overlap, and "glo" is only in lines that are long.
+const marker_sets: List<List<Text>> = [["E!"], ["E!", "!E"], ["glo", "E!", "EE"], ["!", "E"], []]
 
 fn any_rules(edit rng: random.Rng) -> Rules {
   allowance = 1 + rng.below(80)
   opening = rng.below(allowance / 2 + 1)
   ending = rng.below(allowance - opening + 1)
-  Rules { allowance, opening, ending, context: rng.below(4), marker: "E!" }
+  markers = marker_sets[rng.below(marker_sets.size)]
+  Rules { allowance, opening, ending, context: rng.below(4), markers }
 }
 
 // Mostly short lines, with some errors, some halves of a marker and some lines that are very long.
@@ -121,16 +161,35 @@ fn any_output(edit rng: random.Rng) -> List<u8> {
   output
 }
 
-// Sends a log in pieces of any size, which often overlap, and calls `after_each` after each one.
-fn any_trial(edit rng: random.Rng, after_each: fn(Trial)) -> Trial {
-  var trial = Trial(any_rules(edit rng), page_size: 1 + rng.below(24))
-  output = any_output(edit rng)
+// Each id begins with the one before, so their pages are next to each other in the store.
+const ids: List<Text> = ["job", "job-", "job-2"]
+
+// Sends the logs in turns, in pieces of any size, which often overlap, and finishes some of them.
+// Calls `after_each` after each piece and each finish.
+fn any_trial(edit rng: random.Rng, after_each: fn(Trial, Job)) -> Trial {
+  var trial = Trial {}, outputs = List<List<u8>>()
+  for id in ids {
+    trial.start(id, any_rules(edit rng), page_size: 1 + rng.below(24))
+    outputs.push(any_output(edit rng))
+  }
+
   largest_piece = rng.choice([2, 10, 200]) else panic("there are choices")
-  while trial.output.size < output.size {
-    sent = trial.output.size
-    repeated = if rng.below(3) == 0 { rng.below(sent + 1) } else { 0 }
-    trial.send(output[sent..].first_items(rng.below(largest_piece + 1)), repeated)
-    after_each(trial)
+  var running = List.filled_by(ids.size, at => at)
+  while rng.choice(running) is some(at) {
+    var job = copy trial.jobs[at]
+    sent = job.output.size
+    if sent < outputs[at].size {
+      offset = if rng.below(3) == 0 { rng.below(sent + 1) } else { sent }
+      job.output.extend(outputs[at][sent..].first_items(rng.below(largest_piece + 1)))
+      trial.send(job.id, offset, job.output[offset..])
+    } else {
+      running.retain(other => other != at)
+      job.is_finished = rng.below(2) == 0
+      if job.is_finished { trial.change(job.id, (log, _) => finish(edit log, sent)) }
+    }
+
+    after_each(trial, job)
+    trial.jobs[at] = job
   }
 
   trial
@@ -138,54 +197,52 @@ fn any_trial(edit rng: random.Rng, after_each: fn(Trial)) -> Trial {
 
 test "after every piece, the lines and the gaps are the model's" (seed: u64) {
   var rng = random.new(seed)
-  _ = any_trial(edit rng, trial => trial.check())
+  trial = any_trial(edit rng, (so_far, job) => so_far.check(job))
+  for job in trial.jobs { trial.check(job) }
 }
 
 test "reading from any line, in excerpts of any size, skips and repeats nothing" (seed: u64) {
   var rng = random.new(seed)
-  trial = any_trial(edit rng, _ => {})
-  expected = trial.expected()
-  for from in 1..trial.log.line_count() + 2 {
+  trial = any_trial(edit rng, (_, _) => {})
+  job = trial.jobs[rng.below(ids.size)]
+  expected = job.expected()
+  for from in 1..job.line_count() + 2 {
     limits = Limits { entries: 1 + rng.below(4), bytes: 1 + rng.below(12) }
-    expect trial.served(from, limits) == expected.filter(entry => last_line(entry) >= from)
+    expect trial.served(job, from, limits) == expected.filter(entry => last_line(entry) >= from)
   }
 }
 
 test "a piece with one wrong byte is refused just if that byte survives" (seed: u64) {
   var rng = random.new(seed)
-  var trial = any_trial(edit rng, _ => {})
-  expected = trial.expected()
-  for wrong in 0..trial.output.size {
-    var altered = copy trial.output
+  var trial = any_trial(edit rng, (_, _) => {})
+  job = trial.jobs[rng.below(ids.size)]
+  expected = job.expected()
+  for wrong in 0..job.output.size {
+    var altered = copy job.output
     altered[wrong] ^= 1
     offset = rng.below(wrong + 1)
     piece = altered[offset..wrong + 1 + rng.below(altered.size - wrong)]
     survives =
       expected.any(entry => entry is :line(line) and 0 <= wrong - line.offset < line.bytes.size)
     if survives {
-      expect append(
-        edit trial.log,
-        edit trial.state.pages,
-        "job",
-        offset,
-        piece,
-      ) fails :contradiction
+      expect trial.send(job.id, offset, piece) fails :contradiction
     } else {
-      append(edit trial.log, edit trial.state.pages, "job", offset, piece)
+      trial.send(job.id, offset, piece)
     }
   }
 
-  trial.check()
+  for any_job in trial.jobs { trial.check(any_job) }
 }
 
-// This doesn't use the model, in case its rules are wrong too.
+// This doesn't use the model's trimming, in case its rules are wrong too.
 test "the first error survives whatever comes around it, if its line fits at all" (seed: u64) {
   var rng = random.new(seed)
-  trial = any_trial(edit rng, _ => {})
-  lines = model.split_lines(trial.output)
-  first = lines.find_where(line => line.contains("E!")) else return
-  room = trial.rules.allowance - trial.rules.opening - trial.rules.ending
-  if lines[first].size <= room {
-    expect trial.served(first + 1)[0] is :line(line) and line.bytes == lines[first]
+  trial = any_trial(edit rng, (_, _) => {})
+  for job in trial.jobs {
+    lines = model.split_lines(job.output)
+    first = lines.find_where(line => job.rules.is_error(line)) else continue
+    if lines[first].size <= job.rules.allowance - job.rules.opening - job.rules.ending {
+      expect trial.served(job, first + 1)[0] is :line(line) and line.bytes == lines[first]
+    }
   }
 }

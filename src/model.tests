@@ -1,7 +1,9 @@
 // A slow, plain version of trimming, written from README.md's words. It looks at a whole log at
 // once, and shares no code with the service, which only ever sees the next piece.
 
-pub data Rules { allowance: Int, opening: Int, ending: Int, context: Int, marker: Text }
+pub data Rules { allowance: Int, opening: Int, ending: Int, context: Int, markers: List<Text> }
+
+pub fn Rules.is_error(self, line: [u8]) -> Bool { @markers.any(marker => line.contains(marker)) }
 
 pub fn split_lines(output: [u8]) -> List<List<u8>> {
   var lines = List<List<u8>>(), line = List<u8>()
@@ -24,7 +26,7 @@ pub fn survivors(lines: [List<u8>], rules: Rules) -> List<Bool> {
 
   room = rules.allowance - rules.ending
   for error in 0..ended {
-    if not lines[error].contains(rules.marker) { continue }
+    if not rules.is_error(lines[error]) { continue }
     if not keep_within(edit kept, lines, error, room) { continue }
 
     for at in reverse max(error - rules.context, 0)..error {

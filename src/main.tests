@@ -1,11 +1,13 @@
 // These tests run the real server on a simulated network, disk and clock.
+import error
 import json
 import tasks
 import server/access_test { Customer }
 import server/request_search
 import server/scenarios {
-  Reply, TestClient, anonymous, as_user, checkpoint, kill, power_loss, start, wait,
+  Reply, TestClient, anonymous, as_user, checkpoint, kill, power_loss, set_disk_fault, start, wait,
 }
+import server/store
 
 fn token_of(name: Str) -> Text { "{name}-0123456789abcdef" }
 
@@ -396,6 +398,107 @@ test "a deleted log is gone for good, and its neighbor is untouched" with scenar
     expect [lines(), append(0, "one\n"), finish(4), create()].all(reply => reply.status() == 410)
     expect ann.delete("/logs/job").status() == 204 and ann.delete("/logs/job3").status() == 404
     expect listing(ann.get("/logs/job2/lines")) == "1:other\n"
+  })
+}
+
+// Creates a log of 8 KiB pages, and a neighbor whose pages come next in the store.
+fn create_with_pages(count: Int) {
+  _ = create()
+  expect append(0, ("x".repeat(8191) + "\n").repeat(count)).status() == 200
+  _ = client("ann").put("/logs/job-", `{}`)
+  _ = client("ann").post("/logs/job-/bytes?offset=0", "other\n", :text)
+}
+
+data Remains { pages: Int, kept_bytes: Int }
+
+// No route shows what's left of a deleted log, so this cuts the power and opens the store itself.
+fn remains_of(id: Str) -> Remains {
+  power_loss()
+  remains = scenarios.main_host().run_function(() => read_remains(id) catch e { panic("{e}") })
+  start([])
+  remains
+}
+
+fn read_remains(id: Str) -> Remains {
+  with saved_state.Store = saved_state_disk.open_in(database, "data") {
+    remains = store.read_state(database.state(), state => Remains {
+      pages: state.pages.count_under(id),
+      kept_bytes: error.found(state.logs.get(id)).kept_bytes,
+    })
+
+    saved_state_disk.close_engine()
+    remains
+  }
+}
+
+test "a delete leaves no page behind, however many batches it takes" with scenarios {
+  pages = each(63, 64, 65, 128)
+  with_server(() => {
+    create_with_pages(pages)
+    expect remains_of("job") == Remains { pages, kept_bytes: pages * 8192 }
+
+    expect client("ann").delete("/logs/job").status() == 204
+    expect remains_of("job") == Remains { pages: 0, kept_bytes: 0 }
+    expect listing(client("eve").get("/logs/job-/lines")) == "1:other\n"
+  })
+}
+
+test "a delete that's cut short leaves the log unreadable, and a repeat completes it"
+    with scenarios {
+  with_server(() => {
+    create_with_pages(127)
+
+    // The disk fails a sync later each time, until the first batch gets through.
+    for syncs in 0..10 {
+      set_disk_fault(:error_after(syncs))
+      expect client("ann").delete("/logs/job").status() == 503
+      set_disk_fault(:ok)
+      if remains_of("job").pages < 127 { break }
+    }
+
+    expect remains_of("job") == Remains { pages: 63, kept_bytes: 63 * 8192 }
+    expect [lines(), append(0, "x"), finish(127 * 8192), create()].all(it => it.status() == 410)
+    expect client("bo").delete("/logs/job").status() == 403
+
+    expect client("ann").delete("/logs/job").status() == 204
+    expect remains_of("job") == Remains { pages: 0, kept_bytes: 0 }
+  })
+}
+
+test "whatever fails during a delete, the log is whole or unreadable, and can still be removed"
+    with scenarios {
+  set_time_limit(120s)
+  with_server(() => {
+    create_with_pages(65)
+    reply = simulate(() => client("ann").delete("/logs/job"))
+
+    remains = remains_of("job")
+    expect [65, 1, 0].has(remains.pages) and remains.kept_bytes == remains.pages * 8192
+    expect lines("limit=1").status() == if remains.pages == 65 { 200 } else { 410 }
+    if reply.end is :status(204) { expect remains.pages == 0 }
+
+    expect client("ann").delete("/logs/job").status() == 204
+    expect remains_of("job") == Remains { pages: 0, kept_bytes: 0 }
+    expect listing(client("eve").get("/logs/job-/lines")) == "1:other\n"
+  })
+}
+
+test "a piece that races with a delete leaves no page behind, and a reader sees all or nothing"
+    with scenarios {
+  with_server(() => {
+    create_with_pages(65)
+    (deleted, appended, read) = simulate(
+      only: [],
+      () => tasks.all(
+        () => client("ann").delete("/logs/job"),
+        () => append(65 * 8192, "late\n"),
+        () => lines("limit=1"),
+      ),
+    )
+
+    expect deleted.status() == 204 and [200, 410].has(appended.status())
+    expect read.status() == 410 or listing(read) == "1:{"x".repeat(8191)}\n"
+    expect remains_of("job") == Remains { pages: 0, kept_bytes: 0 }
   })
 }
 

@@ -57,7 +57,27 @@ pub State is saved_state.Stored {
       (_, log) => log is not none
     })
 
-    tx.guard_rule("a log never shrinks, and grows only until it's finished", only_grows)
+    kept_only_grows =
+      tx.keeps_rule("a log never shrinks, and grows only until it's finished", only_grows)
+    proved require kept_only_grows
+
+    same_policy = logs.all_changes(before.logs, (_, earlier, later) => match (earlier, later) {
+      (some(was), some(log)) => log.policy == was.policy and log.page_size == was.page_size
+      else => true
+    })
+
+    kept_same_policy = tx.keeps_rule("a log's policy and page size never change", same_policy)
+    proved require kept_same_policy
+
+    never_reopens = logs.all_changes(before.logs, (_, earlier, later) => match earlier?.status {
+      none | some(:growing) => true
+      some(:finished) => later?.status != :growing
+      some(:deleted) => later?.status == :deleted
+    })
+
+    kept_never_reopens =
+      tx.keeps_rule("a finished log never reopens, and a deleted one never returns", never_reopens)
+    proved require kept_never_reopens
 
     within_allowance = logs.all_changes(before.logs, (_, _, later) => {
       later is not some(log) or log.kept_bytes <= log.policy.allowance

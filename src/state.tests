@@ -1,6 +1,7 @@
 // These tests break each rule in `State.rules` on purpose. The routes never do, so nothing else
 // would notice if a rule were weakened or removed.
 import ./appending
+import ./job_log { Status }
 import ./policy { Wanted }
 
 const first_page = ("job", 0)
@@ -9,12 +10,13 @@ const first_page = ("job", 0)
 // has an allowance of 12 bytes, and two lines of 3, of which the first is its opening.
 fn broken_by(
   user_id: Str = "ann",
-  is_finished: Bool = false,
+  status: Status = :growing,
   make_edit: fn(edit JobLog, edit Pages),
 ) -> Text {
   var before = State {}, log = JobLog("ann", Wanted { allowance: 12 }.to_policy())
   appending.append(edit log, edit before.pages, "job", 0, "aa\nbb\n")
-  if is_finished { log.finish() }
+  if status is :finished { log.finish() }
+  if status is :deleted { log.delete(0) }
   before.logs.put("job", log)
 
   var after = copy before, tx = saved_state.fake_tx(user_id, Moment.epoch())
@@ -39,8 +41,37 @@ test "only its runner changes a log" {
 
 test "a log never shrinks, and grows only until it's finished" {
   expect broken_by(make_edit: (log, _) => log = JobLog("ann", log.policy)).contains("never shrinks")
-  expect broken_by(is_finished: true, make_edit: (log, _) => { _ = log.extend("c") })
+  expect broken_by(status: :finished, make_edit: (log, _) => { _ = log.extend("c") })
     .contains("never shrinks")
+}
+
+// The same log again, as if it had been created in another way.
+fn rebuilt(wanted: Wanted = Wanted { allowance: 12 }, page_size: Int = 8192) -> JobLog {
+  var log = JobLog("ann", wanted.to_policy() catch e { panic("{e}") }, page_size)
+  _ = log.extend("aa\nbb\n")
+  log
+}
+
+test "a log's policy and page size never change" {
+  expect broken_by(make_edit: (log, _) => log = rebuilt()) == "none"
+  for other in [
+    rebuilt(Wanted { allowance: 13 }),
+    rebuilt(Wanted { allowance: 12, opening_bytes: 4 }),
+    rebuilt(Wanted { allowance: 12, ending_bytes: 4 }),
+    rebuilt(Wanted { allowance: 12, error_markers: [] }),
+    rebuilt(Wanted { allowance: 12, context_lines: 0 }),
+    rebuilt(page_size: 4096),
+  ] {
+    expect broken_by(make_edit: (log, _) => log = other).contains("policy")
+  }
+}
+
+test "a finished log never reopens, and a deleted one never returns" {
+  expect broken_by(make_edit: (log, _) => log.finish()) == "none"
+  expect broken_by(status: each(Status.all), make_edit: (log, _) => log.delete(0)) == "none"
+  expect broken_by(status: :finished, make_edit: (log, _) => log = rebuilt()).contains("reopens")
+  expect broken_by(status: :deleted, make_edit: (log, _) => log = rebuilt()).contains("returns")
+  expect broken_by(status: :deleted, make_edit: (log, _) => log.finish()).contains("returns")
 }
 
 test "a log keeps no more than its allowance, and counts what it keeps" {

@@ -12,14 +12,15 @@
 2. A piece that I send again is never appended twice, and a piece that was acknowledged is never lost.
 3. A piece that contradicts retained bytes is refused, and changes nothing.
 4. A log never keeps more than its allowance, and loses nothing until it outgrows it.
-5. Trimming keeps the opening and the ending, and a later error never pushes out an earlier one.
+5. Trimming keeps the opening and the ending, drops the oldest of the other lines first and only for want of room, and never lets a later error push out an earlier one.
 6. Every line that's missing is in a gap that says what was there.
 7. Nobody reads a log without a token, and nobody but its runner changes it.
+8. A log's policy never changes, a finished log never grows or reopens, and a deleted one never returns.
 
 ## Other rules
 - Only `\n` ends a line. A `\r` is an ordinary byte, so a progress bar is one long line.
 - A marker matches its exact bytes, anywhere in a line. With no markers, nothing is an error.
-- Creating a log again gets 200 if the policy is the same, and otherwise 409 `other_policy`. A policy never changes.
+- Creating a log again gets 200 if the policy is the same, and otherwise 409 `other_policy`.
 - Another runner's log gets 403 `not_yours`.
 - Asking for a line that was dropped returns the whole of its gap, which may start at lines that the reader has already seen. A gap that ends in an unfinished line is sent again as it grows.
 - Asking for a line past the end returns no entries, and isn't an error.

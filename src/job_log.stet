@@ -45,6 +45,10 @@ pub fn JobLog.error_count(self) -> Int {
   @ended_errors + if @marker_search.is_found { 1 } else { 0 }
 }
 
+pub fn JobLog.pinned_bytes(self) -> Size { @pins.bytes }
+
+pub fn JobLog.open_line_bytes(self) -> Size { @open_line_size }
+
 // How many lines can't grow any more. That includes a finished log's last, even with no newline.
 pub fn JobLog.complete_lines(self) -> Int {
   if @status is :growing { @ended_lines } else { @line_count() }

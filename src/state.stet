@@ -4,6 +4,7 @@ import error
 import server/saved_state { Tx }
 import server/store
 import ./job_log { JobLog }
+import ./log_change
 import ./page { Page }
 
 // A page's key is its log's id and its number.
@@ -85,10 +86,6 @@ pub State is saved_state.Stored {
 
     tx.guard_rule("a log keeps no more than its allowance", within_allowance)
 
-    is_counted = pages.total_change(before.pages, stored => stored.size())
-      == logs.total_change(before.logs, log => log.kept_bytes)
-    tx.guard_rule("kept_bytes counts what the pages hold", is_counted)
-
     is_faithful = pages.all_changes(before.pages, ((id, _), earlier, later) => {
       stored_size = before.logs.get(id)?.size else 0
       later is not some(stored) or agrees_with(stored, earlier else Page {}, stored_size)
@@ -101,6 +98,25 @@ pub State is saved_state.Stored {
     })
 
     tx.guard_rule("the opening and the passages stay until their log is deleted", pins_hold)
+
+    changes = log_change.between(before, after)
+    is_counted = changes.all(change => change.is_counted())
+    tx.guard_rule("kept_bytes and the pins count what a log's pages hold", is_counted)
+
+    keeps_all = logs.all_changes(before.logs, (_, _, later) => {
+      later is not some(log)
+        or log.status is :deleted
+        or log.size > log.policy.allowance
+        or log.kept_bytes == log.size
+    })
+
+    tx.guard_rule("a log loses nothing until it outgrows its allowance", keeps_all)
+
+    is_needed = changes.all(change => change.drops_only_for_room())
+    tx.guard_rule("a line is dropped only if there's no room for it", is_needed)
+
+    is_in_order = changes.all(change => change.drops_oldest_first())
+    tx.guard_rule("lines are dropped oldest first, so the ending has no hole", is_in_order)
   }
 }
 

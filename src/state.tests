@@ -7,14 +7,16 @@ import ./policy { Wanted }
 const first_page = ("job", 0)
 
 // Makes an edit to Ann's log, and returns the name of the rule that it breaks, or "none". The log
-// has an allowance of 12 bytes, and two lines of 3, of which the first is its opening.
+// has an allowance of 12 bytes, and two lines of 3, of which the first is its opening, and then
+// `more_lines`.
 fn broken_by(
   user_id: Str = "ann",
   status: Status = :growing,
+  more_lines: Str = "",
   make_edit: fn(edit JobLog, edit Pages),
 ) -> Text {
   var before = State {}, log = JobLog("ann", Wanted { allowance: 12 }.to_policy())
-  appending.append(edit log, edit before.pages, "job", 0, "aa\nbb\n")
+  appending.append(edit log, edit before.pages, "job", 0, "aa\nbb\n{more_lines}")
   if status is :finished { log.finish() }
   if status is :deleted { log.delete(0) }
   before.logs.put("job", log)
@@ -96,4 +98,58 @@ test "what's pinned stays pinned" {
   })
 
   expect broken.contains("the opening")
+}
+
+test "a log counts its own pages, and what's pinned in them" {
+  pinned = broken_by(make_edit: (_, pages) => {
+    edit_page(edit pages, stored => stored.fragments[1].is_pinned = true)
+  })
+
+  expect pinned.contains("the pins count")
+
+  // The totals of all the logs still agree.
+  var before = State {}
+  for id in ["a", "b"] { before.logs.put(id, JobLog("ann", Wanted {}.to_policy())) }
+  var after = copy before, log = before.log("a"), tx = saved_state.fake_tx("ann", Moment.epoch())
+  appending.append(edit log, edit after.pages, "b", 0, "x")
+  after.logs.put("a", log)
+  saved_state.run_rules(before, after, edit tx)
+  expect tx.broken_rule is some(rule) and "{rule}".contains("kept_bytes")
+}
+
+// Appends `piece`, and drops the given lines in place of those that trimming would.
+fn broken_by_dropping(lines: [Int], piece: Str, more_lines: Str = "") -> Text {
+  broken_by(more_lines: more_lines, make_edit: (log, pages) => edit_page(edit pages, stored => {
+    for fragment in log.extend(piece).fragments { stored.add(fragment) }
+    size = stored.size()
+    stored.fragments.retain(fragment => not lines.has(fragment.line))
+
+    // That's the only way to correct `kept_bytes` from outside, and it leaves the log finished.
+    log.delete(size - stored.size())
+    log.finish()
+  }))
+}
+
+test "a log loses nothing until it outgrows its allowance" {
+  expect broken_by_dropping([], "cc\ndd\n") == "none"
+  expect broken_by_dropping([2], "").contains("until it outgrows")
+  expect broken_by_dropping([each(2..5)], "cc\ndd\n").contains("until it outgrows")
+}
+
+test "a line is dropped only if there's no room for it" {
+  expect broken_by_dropping([2], "ee\n", more_lines: "cc\ndd\n") == "none"
+  expect broken_by_dropping([2, 3], "ee\n", more_lines: "cc\ndd\n").contains("no room")
+
+  // This log was trimmed before, and is now exactly at its allowance.
+  expect broken_by_dropping([3], "", more_lines: "cc\ndd\nee\n").contains("no room")
+
+  // A new line may be dropped without ever being stored.
+  expect broken_by_dropping([2, 3], "cc\ndd\nee\nff\n") == "none"
+  expect broken_by_dropping([2, 3], "cc\ndd\nee\n").contains("no room")
+}
+
+test "lines are dropped oldest first, so the ending has no hole" {
+  expect broken_by_dropping([each(3..6)], "ee\n", more_lines: "cc\ndd\n").contains("oldest first")
+  expect broken_by_dropping([each(3..6)], "cc\ndd\nee\n").contains("oldest first")
+  expect broken_by_dropping([2, each(4..7)], "cc\ndd\nee\nff\n").contains("oldest first")
 }

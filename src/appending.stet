@@ -19,6 +19,8 @@ pub fn append(edit log: JobLog, edit pages: Pages, id: Str, offset: Size, piece:
     identical(log, old log) and identical(pages, old pages)
   }
 
+  claim leaves_other_logs(pages, old pages, id)
+
   // A piece is refused for these reasons, and for no other.
   claim fails
     == (offset > old log.size
@@ -45,6 +47,10 @@ pub fn finish(edit log: JobLog, size: Size) {
   log.finish()
 }
 
+spec fn leaves_other_logs(pages: Pages, earlier: Pages, id: Str) -> Bool {
+  every key: (Text, Int) { key.0 == id or identical(pages.row(key), earlier.row(key)) }
+}
+
 // Whether the piece differs from a byte in any page that covers some of what it repeats.
 spec fn differs_from_stored(log: JobLog, pages: Pages, id: Str, offset: Int, piece: [u8]) -> Bool {
   repeated_end = min(offset + piece.size, log.size)
@@ -69,6 +75,8 @@ fn contradicts(log: JobLog, pages: Pages, id: Str, offset: Size, piece: [u8]) ->
 }
 
 fn pin_stored(log: JobLog, edit pages: Pages, id: Str, from: Int, to: Int) {
+  claim leaves_other_logs(pages, old pages, id)
+
   if to <= from { return }
 
   for number in log.page_at(from)..log.page_at(to - 1) + 1 {
@@ -80,6 +88,8 @@ fn pin_stored(log: JobLog, edit pages: Pages, id: Str, from: Int, to: Int) {
 }
 
 fn add_fragments(log: JobLog, edit pages: Pages, id: Str, fragments: [Fragment]) {
+  claim leaves_other_logs(pages, old pages, id)
+
   for in_page in fragments.chunks_by(fragment => log.page_at(fragment.offset)) {
     number = log.page_at(in_page[0].offset)
     var stored = pages.get((id, number)) else Page {}
@@ -89,15 +99,19 @@ fn add_fragments(log: JobLog, edit pages: Pages, id: Str, fragments: [Fragment])
 }
 
 fn trim(edit log: JobLog, edit pages: Pages, id: Str) {
+  claim leaves_other_logs(pages, old pages, id)
+
   // Each search resumes here, or it would have to step over every page that was just removed.
   var from = 0
   loop {
     trimmable = pages.all_with_key(it => it.trimmable, id).from((id, from))
-    [(key, oldest)] = trimmable.limit(1).to_list() else return
+    [(_, number)] = trimmable.limit(1).keys() else return
+    key = (id, number)
+    oldest = pages.get(key) else panic("the index has only this log's pages under its id")
     trimmed = log.trim(oldest)
     if trimmed.fragments.size == oldest.fragments.size { return }
 
     if trimmed.fragments.is_empty() { pages.remove(key) } else { pages.put(key, trimmed) }
-    from = key.1 + 1
+    from = number + 1
   }
 }

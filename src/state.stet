@@ -50,7 +50,8 @@ pub State is saved_state.Stored {
         before.pages,
         ((id, _), _, _) => logs.get(id) is some(log) and log.runner == tx.user_id,
       )
-    tx.guard_rule("only its runner changes a log", by_its_runner)
+    kept_by_its_runner = tx.keeps_rule("only its runner changes a log", by_its_runner)
+    proved require kept_by_its_runner
 
     only_grows = logs.all_changes(before.logs, (_, earlier, later) => match (earlier, later) {
       (some(was), some(log)) =>

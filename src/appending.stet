@@ -1,6 +1,8 @@
 // Adding a runner's piece to a log's pages.
+import ./contents { holds, is_kept, leaves_other_logs }
 import ./job_log { JobLog }
-import ./page { Fragment, Page }
+import ./output { has_bytes, line_at }
+import ./placing
 import ./state { Pages }
 
 pub table Refusal | message: Str {
@@ -27,6 +29,31 @@ pub fn append(edit log: JobLog, edit pages: Pages, id: Str, offset: Size, piece:
       or differs_from_stored(old log, old pages, id, offset, piece)
       or (old log.status is not :growing and offset + piece.size > old log.size))
 
+  // It contradicts the log just if it differs from the job's output at a byte that any page keeps.
+  claim every output: List<u8> {
+    if holds(old log, old pages, id, output) and offset <= old log.size {
+      (fails Refusal.contradiction) == any at in offset..offset + piece.size {
+        is_kept(old pages, id, at) and piece[at - offset] != output[at]
+      }
+    }
+  }
+
+  // If its new bytes are the output's next ones, the pages go on holding the output. They have the
+  // new bytes and all that they had, unless the log needs room or has already dropped that line.
+  spec fresh = piece[(old log.size - offset).clamp(0, piece.size)..]
+  spec needs_room = old log.kept_bytes + fresh.size > old log.policy.allowance
+  claim every output: List<u8> {
+    if succeeds
+        and holds(old log, old pages, id, output)
+        and has_bytes(output, old log.size, fresh) {
+      holds(log, pages, id, output) and every at in 0..log.size {
+        if at >= old log.size or is_kept(old pages, id, at) {
+          is_kept(pages, id, at) or needs_room or (old log).dropped_last(line_at(output, at))
+        }
+      }
+    }
+  }
+
   if offset > log.size { fail Refusal.ahead }
   if contradicts(log, pages, id, offset, piece) { fail Refusal.contradiction }
 
@@ -36,19 +63,19 @@ pub fn append(edit log: JobLog, edit pages: Pages, id: Str, offset: Size, piece:
 
   stored_size = log.size
   growth = log.extend(piece[repeated..])
-  pin_stored(log, edit pages, id, growth.pin_from, stored_size)
-  add_fragments(log, edit pages, id, growth.fragments)
+  placing.pin_stored(log, edit pages, id, growth.pin_from, stored_size)
+  placing.add_fragments(log, edit pages, id, growth.fragments)
   trim(edit log, edit pages, id)
 }
 
 // The runner states the size, so that a finish can't overtake a piece that's still on its way.
 pub fn finish(edit log: JobLog, size: Size) {
+  claim fails == (size != old log.size)
+  claim log.size == old log.size and log.page_size == old log.page_size
+  claim every output: List<u8> { log.counts(output) == (old log).counts(output) }
+
   if size != log.size { fail Refusal.wrong_size }
   log.finish()
-}
-
-spec fn leaves_other_logs(pages: Pages, earlier: Pages, id: Str) -> Bool {
-  every key: (Text, Int) { key.0 == id or identical(pages.row(key), earlier.row(key)) }
 }
 
 // Whether the piece differs from a byte in any page that covers some of what it repeats.
@@ -63,6 +90,13 @@ spec fn differs_from_stored(log: JobLog, pages: Pages, id: Str, offset: Int, pie
 
 fn contradicts(log: JobLog, pages: Pages, id: Str, offset: Size, piece: [u8]) -> Bool {
   claim result == differs_from_stored(log, pages, id, offset, piece)
+  claim every output: List<u8> {
+    if holds(log, pages, id, output) {
+      result == any at in offset..offset + piece.size {
+        is_kept(pages, id, at) and piece[at - offset] != output[at]
+      }
+    }
+  }
 
   repeated_end = min(offset + piece.size, log.size)
   if repeated_end <= offset { return false }
@@ -74,36 +108,36 @@ fn contradicts(log: JobLog, pages: Pages, id: Str, offset: Size, piece: [u8]) ->
   false
 }
 
-fn pin_stored(log: JobLog, edit pages: Pages, id: Str, from: Int, to: Int) {
-  claim leaves_other_logs(pages, old pages, id)
-
-  if to <= from { return }
-
-  for number in log.page_at(from)..log.page_at(to - 1) + 1 {
-    is_stored = pages.update((id, number), stored => page.pin_from(edit stored.fragments, from))
-    if not is_stored {
-      panic("a line that has room to be pinned is never dropped first")
-    }
-  }
-}
-
-fn add_fragments(log: JobLog, edit pages: Pages, id: Str, fragments: [Fragment]) {
-  claim leaves_other_logs(pages, old pages, id)
-
-  for in_page in fragments.chunks_by(fragment => log.page_at(fragment.offset)) {
-    number = log.page_at(in_page[0].offset)
-    var stored = pages.get((id, number)) else Page {}
-    for fragment in in_page { stored.add(fragment) }
-    pages.put((id, number), stored)
-  }
-}
-
 fn trim(edit log: JobLog, edit pages: Pages, id: Str) {
   claim leaves_other_logs(pages, old pages, id)
+  claim every output: List<u8> {
+    if holds(old log, old pages, id, output) {
+      holds(log, pages, id, output) and every at: Int {
+        if is_kept(old pages, id, at) and old log.kept_bytes <= log.policy.allowance {
+          is_kept(pages, id, at) or (old log).dropped_last(line_at(output, at))
+        }
+      }
+    }
+  }
 
   // Each search resumes here, or it would have to step over every page that was just removed.
   var from = 0
   loop {
+    invariant if old log.kept_bytes <= log.policy.allowance {
+      log.kept_bytes <= log.policy.allowance
+        and every line: Int { log.dropped_last(line) == (old log).dropped_last(line) }
+    }
+
+    invariant every output: List<u8> {
+      if holds(old log, old pages, id, output) {
+        holds(log, pages, id, output) and every at: Int {
+          if is_kept(old pages, id, at) and old log.kept_bytes <= log.policy.allowance {
+            is_kept(pages, id, at) or (old log).dropped_last(line_at(output, at))
+          }
+        }
+      }
+    }
+
     trimmable = pages.all_with_key(it => it.trimmable, id).from((id, from))
     [(_, number)] = trimmable.limit(1).keys() else return
     key = (id, number)

@@ -1,7 +1,8 @@
 // What's known about one log, apart from its bytes.
 import server/store
 import ./markers { Search }
-import ./page { Boundary, Fragment, LineNumber, Page }
+import ./output { has_bytes, line_at, lines_in, lines_of_part, newline_starts_line, starts_line }
+import ./page { Boundary, Fragment, LineNumber, Page, Place, is_run, offset_of, page_of }
 import ./pins { Pins }
 import ./policy { Policy }
 
@@ -37,6 +38,13 @@ pub fn JobLog.new(runner: Str, policy: Policy, page_size: PageSize = 8192) -> Jo
   JobLog { runner, policy, page_size }
 }
 
+// Whether the log has counted the lines in its first `size` bytes of the output.
+pub spec fn JobLog.counts(self, output: [u8]) -> Bool {
+  @size <= output.size
+    and @ended_lines + 1 == line_at(output, @size)
+    and (@open_line_size == 0) == starts_line(output, @size)
+}
+
 pub fn JobLog.line_count(self) -> Int {
   @ended_lines + if @open_line_size > 0 { 1 } else { 0 }
 }
@@ -70,7 +78,11 @@ pub fn JobLog.delete(edit self, removed: Size) {
 }
 
 // The number of the page that covers `offset`.
-pub fn JobLog.page_at(self, offset: Int) -> Int { offset / @page_size }
+pub fn JobLog.page_at(self, offset: Int) -> Int {
+  claim if offset >= 0 { result == page_of(offset, @page_size) }
+
+  offset / @page_size
+}
 
 pub fn JobLog.end(self) -> Boundary {
   Boundary { offset: @size, lines: @line_count(), errors: @error_count() }
@@ -82,7 +94,7 @@ pub data Growth { fragments: List<Fragment>, pin_from: Int }
 
 // Counts `bytes` as the log's next ones, and cuts them at the end of each line and page.
 pub fn JobLog.extend(edit self, bytes: [u8]) -> Growth {
-  claim @size == old @size + bytes.size
+  claim @size == old @size + bytes.size and @kept_bytes == old @kept_bytes + bytes.size
   claim @ended_lines == old @ended_lines + newlines(bytes)
   claim result.fragments.flat_map(fragment => fragment.bytes) == bytes
   claim every fragment in result.fragments {
@@ -90,8 +102,27 @@ pub fn JobLog.extend(edit self, bytes: [u8]) -> Growth {
       and is_in_one_page(fragment, @page_size)
   }
 
+  claim is_run(result.fragments, @size, @page_size)
+    and offset_of(result.fragments, 0, @size) == old @size
+  claim every output: List<u8> {
+    if (old self).counts(output) and has_bytes(output, old @size, bytes) {
+      @counts(output) and every fragment in result.fragments { fragment.is_part_of(output) }
+    }
+  }
+
   var fragments = List<Fragment>(), pin_from = @size, done = 0
   while done < bytes.size {
+    invariant @size == old @size + done
+      and @ended_lines == old @ended_lines + newlines(bytes[..done])
+    invariant every fragment in fragments {
+      is_cut_from(fragment, bytes, old @size, old @ended_lines)
+        and is_in_one_page(fragment, @page_size)
+    }
+
+    invariant is_run(fragments, @size, @page_size) and offset_of(fragments, 0, @size) == old @size
+    invariant (@open_line_size == 0)
+      == if done == 0 { old @open_line_size == 0 } else { bytes[done - 1] == '\n' }
+
     in_page = bytes[done..].first_items(@page_size - @size % @page_size)
     part = if in_page.find('\n') is some(newline) { in_page[..newline + 1] } else { in_page }
     fragments.push(@add_part(part))
@@ -101,6 +132,19 @@ pub fn JobLog.extend(edit self, bytes: [u8]) -> Growth {
       first_pinned = @size - @end_line()
       page.pin_from(edit fragments, first_pinned)
       pin_from = min(pin_from, first_pinned)
+    }
+  }
+
+  prove every output: List<u8> {
+    if (old self).counts(output) and has_bytes(output, old @size, bytes) {
+      @counts(output) and every fragment in fragments { fragment.is_part_of(output) }
+    }
+  } by {
+    prove @size == old @size + bytes.size
+    lines_of_part(output, old @size, bytes, bytes.size)
+    newline_starts_line(output, @size)
+    prove every fragment in fragments { fragment.is_part_of(output) } by {
+      cut_is_part_of(fragment, bytes, old @size, output)
     }
   }
 
@@ -118,6 +162,16 @@ spec fn is_cut_from(fragment: Fragment, piece: [u8], bytes_before: Int, lines_be
     and fragment.bytes == piece[start..end]
     and fragment.line == lines_before + newlines(piece[..start]) + 1
     and newlines(piece[start..end - 1]) == 0
+}
+
+proof fn cut_is_part_of(fragment: Fragment, piece: [u8], offset: Int, output: [u8]) {
+  require has_bytes(output, offset, piece)
+  require is_cut_from(fragment, piece, offset, line_at(output, offset) - 1)
+  claim fragment.is_part_of(output)
+
+  start = fragment.offset - offset
+  lines_of_part(output, offset, piece, start)
+  lines_of_part(output, offset, piece, start + fragment.bytes.size - 1)
 }
 
 spec fn is_in_one_page(fragment: Fragment, page_size: PageSize) -> Bool {
@@ -150,6 +204,11 @@ fn JobLog.end_line(edit self) -> Size {
   pinned
 }
 
+// Whether `line` is the one that was dropped last, so that any more of it will be too.
+pub spec fn JobLog.dropped_last(self, line: Int) -> Bool {
+  @last_dropped_line is some(dropped) and dropped == line
+}
+
 // Drops lines that aren't pinned, oldest first, until the log is within its allowance. It has to be
 // given the pages in order. Once part of a line is dropped, so is the rest, even if it comes later.
 pub fn JobLog.trim(edit self, stored: Page) -> Page {
@@ -159,6 +218,10 @@ pub fn JobLog.trim(edit self, stored: Page) -> Page {
     if fragment.is_pinned { result.fragments.has(fragment) }
   }
 
+  claim every output: List<u8>, place: Place {
+    if stored.is_part_of(output, place) { result.is_part_of(output, place) }
+  }
+
   // It drops enough, and begins on no line while the log is within its allowance.
   claim @kept_bytes == old @kept_bytes - stored.size() + result.size()
   claim @kept_bytes <= @policy.allowance or result.fragments.all(fragment => fragment.is_pinned)
@@ -166,6 +229,10 @@ pub fn JobLog.trim(edit self, stored: Page) -> Page {
     every fragment in stored.fragments {
       result.fragments.has(fragment) or old @last_dropped_line == fragment.line
     }
+  }
+
+  claim if old @kept_bytes <= @policy.allowance {
+    @kept_bytes <= @policy.allowance and @last_dropped_line == old @last_dropped_line
   }
 
   var survivors = List<Fragment>()

@@ -4,6 +4,7 @@ import ./job_log { JobLog }
 import ./output { has_bytes, line_at }
 import ./placing
 import ./state { Pages }
+import ./trimming
 
 pub table Refusal | message: Str {
   ahead           | "The offset is past the end of the log."
@@ -62,10 +63,12 @@ pub fn append(edit log: JobLog, edit pages: Pages, id: Str, offset: Size, piece:
   if log.status is not :growing { fail Refusal.finished }
 
   stored_size = log.size
+  var loose_ends = trimming.open_end(log, pages, id)
   growth = log.extend(piece[repeated..])
   placing.pin_stored(log, edit pages, id, growth.pin_from, stored_size)
   placing.add_fragments(log, edit pages, id, growth.fragments)
-  trim(edit log, edit pages, id)
+  trimming.trim(edit log, edit pages, id, edit loose_ends)
+  trimming.check_loose_ends(loose_ends, log, pages, id)
 }
 
 // The runner states the size, so that a finish can't overtake a piece that's still on its way.
@@ -106,46 +109,4 @@ fn contradicts(log: JobLog, pages: Pages, id: Str, offset: Size, piece: [u8]) ->
   }
 
   false
-}
-
-fn trim(edit log: JobLog, edit pages: Pages, id: Str) {
-  claim leaves_other_logs(pages, old pages, id)
-  claim every output: List<u8> {
-    if holds(old log, old pages, id, output) {
-      holds(log, pages, id, output) and every at: Int {
-        if is_kept(old pages, id, at) and old log.kept_bytes <= log.policy.allowance {
-          is_kept(pages, id, at) or (old log).dropped_last(line_at(output, at))
-        }
-      }
-    }
-  }
-
-  // Each search resumes here, or it would have to step over every page that was just removed.
-  var from = 0
-  loop {
-    invariant if old log.kept_bytes <= log.policy.allowance {
-      log.kept_bytes <= log.policy.allowance
-        and every line: Int { log.dropped_last(line) == (old log).dropped_last(line) }
-    }
-
-    invariant every output: List<u8> {
-      if holds(old log, old pages, id, output) {
-        holds(log, pages, id, output) and every at: Int {
-          if is_kept(old pages, id, at) and old log.kept_bytes <= log.policy.allowance {
-            is_kept(pages, id, at) or (old log).dropped_last(line_at(output, at))
-          }
-        }
-      }
-    }
-
-    trimmable = pages.all_with_key(it => it.trimmable, id).from((id, from))
-    [(_, number)] = trimmable.limit(1).keys() else return
-    key = (id, number)
-    oldest = pages.get(key) else panic("the index has only this log's pages under its id")
-    trimmed = log.trim(oldest)
-    if trimmed.fragments.size == oldest.fragments.size { return }
-
-    if trimmed.fragments.is_empty() { pages.remove(key) } else { pages.put(key, trimmed) }
-    from = number + 1
-  }
 }

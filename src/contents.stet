@@ -1,13 +1,19 @@
 // What it means for a log's rows to hold its job's output. Appending is proved to keep that true,
 // and reading is proved given that it is.
 import ./job_log { JobLog }
+import ./output { starts_line }
 import ./page { Place }
 import ./policy { Policy }
 import ./state { Pages }
 
+// Whether the log's bytes are right, and it has no line in part.
+pub spec fn holds(log: JobLog, pages: Pages, id: Str, output: [u8]) -> Bool {
+  holds_bytes(log, pages, id, output) and is_whole(pages, id, log.size, output)
+}
+
 // Whether the log's counts are right, and every stored byte is the output's, at its offset, under
 // its line's number and in its page.
-pub spec fn holds(log: JobLog, pages: Pages, id: Str, output: [u8]) -> Bool {
+pub spec fn holds_bytes(log: JobLog, pages: Pages, id: Str, output: [u8]) -> Bool {
   log.counts(output) and pages_hold(pages, id, log.page_size, log.size, output)
 }
 
@@ -22,8 +28,16 @@ pub spec fn pages_hold(pages: Pages, id: Str, page_size: Int, log_size: Int, out
 
 // Whether any of the log's pages has the byte at `offset`.
 pub spec fn is_kept(pages: Pages, id: Str, offset: Int) -> Bool {
+  opaque
   any number: Int {
     pages.row((id, number)) is some(stored) and stored.has_offset(offset)
+  }
+}
+
+// Whether each line in the output's first `size` bytes is kept whole or not at all.
+pub spec fn is_whole(pages: Pages, id: Str, size: Int, output: [u8]) -> Bool {
+  every at in 1..size {
+    starts_line(output, at) or is_kept(pages, id, at - 1) == is_kept(pages, id, at)
   }
 }
 

@@ -64,6 +64,7 @@ pub spec fn page_of(offset: Int, page_size: Int) -> Int {
 pub proof fn pages_ascend(earlier: Int, later: Int, page_size: Int) {
   about page_of(earlier, page_size), page_of(later, page_size)
   claim if earlier <= later { page_of(earlier, page_size) <= page_of(later, page_size) }
+  claim if later == earlier + 1 { page_of(later, page_size) <= page_of(earlier, page_size) + 1 }
 }
 
 // Which of a log's pages this is, and how long the log is.

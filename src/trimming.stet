@@ -1,0 +1,181 @@
+// Dropping lines from a log's pages, until it's within its allowance.
+import ./contents { holds_bytes, is_kept, is_whole, leaves_other_logs }
+import ./job_log { JobLog }
+import ./output { line_at }
+import ./page { Page, Place, page_of }
+import ./state { Pages }
+
+// Part of `line` is gone, so the page with this number mustn't be left with any of it.
+pub data LooseEnd { page: Int, line: Int }
+
+// Whether each line is kept whole or not at all, but for what the loose ends' pages have of theirs.
+pub spec fn is_whole_but(
+  ends: [LooseEnd],
+  log: JobLog,
+  pages: Pages,
+  id: Str,
+  output: [u8],
+) -> Bool {
+  every at in 1..log.size {
+    line = line_at(output, at)
+    line_at(output, at - 1) != line
+      or is_kept(pages, id, at - 1) == is_kept(pages, id, at)
+      or (is_kept(pages, id, at) and is_listed(ends, page_of(at, log.page_size), line))
+      or (is_kept(pages, id, at - 1) and is_listed(ends, page_of(at - 1, log.page_size), line))
+  }
+}
+
+spec fn is_listed(ends: [LooseEnd], page: Int, line: Int) -> Bool {
+  any end in ends { end.page == page and end.line == line }
+}
+
+// If a log's unfinished line has been dropped, its next bytes have to be too.
+pub fn open_end(log: JobLog, pages: Pages, id: Str) -> List<LooseEnd> {
+  claim every output: List<u8> {
+    line = line_at(output, log.size)
+    if holds_bytes(log, pages, id, output)
+        and log.size > 0
+        and line_at(output, log.size - 1) == line {
+      is_kept(pages, id, log.size - 1) or is_listed(result, page_of(log.size, log.page_size), line)
+    }
+  }
+
+  if log.open_line_bytes() == 0 { return [] }
+
+  last_page = pages.get((id, log.page_at(log.size - 1))) else Page {}
+  if last_page.fragments.last()?.end() == log.size { return [] }
+  [LooseEnd { page: log.page_at(log.size), line: log.line_count() }]
+}
+
+// Adds a loose end wherever a line that it drops may go on in another page.
+pub fn trim(edit log: JobLog, edit pages: Pages, id: Str, edit ends: List<LooseEnd>) {
+  claim leaves_other_logs(pages, old pages, id)
+  claim every output: List<u8> {
+    if holds_bytes(old log, old pages, id, output) {
+      holds_bytes(log, pages, id, output) and drops_for_cause(pages, old log, old pages, id, output)
+    }
+  }
+
+  claim every output: List<u8> {
+    if holds_bytes(old log, old pages, id, output)
+        and is_whole_but(old ends, old log, old pages, id, output) {
+      is_whole_but(ends, log, pages, id, output)
+    }
+  }
+
+  // Each search resumes here, or it would have to step over every page that was just removed.
+  var from = 0
+  loop {
+    invariant if old log.kept_bytes <= log.policy.allowance {
+      log.kept_bytes <= log.policy.allowance
+        and every line: Int { log.dropped_last(line) == (old log).dropped_last(line) }
+    }
+
+    invariant every output: List<u8> {
+      if holds_bytes(old log, old pages, id, output) {
+        holds_bytes(log, pages, id, output)
+          and drops_for_cause(pages, old log, old pages, id, output)
+      }
+    }
+
+    invariant every output: List<u8> {
+      if holds_bytes(old log, old pages, id, output)
+          and is_whole_but(old ends, old log, old pages, id, output) {
+        is_whole_but(ends, log, pages, id, output)
+      }
+    }
+
+    trimmable = pages.all_with_key(it => it.trimmable, id).from((id, from))
+    [(_, number)] = trimmable.limit(1).keys() else return
+    key = (id, number)
+    oldest = pages.get(key) else panic("the index has only this log's pages under its id")
+    trimmed = log.trim(oldest)
+    if trimmed.fragments.size == oldest.fragments.size { return }
+
+    spec earlier = pages
+    spec left = trimmed
+    add_loose_ends(edit ends, number, oldest, trimmed)
+    if trimmed.fragments.is_empty() { pages.remove(key) } else { pages.put(key, trimmed) }
+
+    // Just the bytes that this page lost are gone.
+    prove every output: List<u8> {
+      if holds_bytes(log, earlier, id, output) {
+        every at: Int {
+          if page_of(at, log.page_size) == number {
+            is_kept(earlier, id, at) == oldest.has_offset(at)
+              and is_kept(pages, id, at) == left.has_offset(at)
+          } else {
+            is_kept(pages, id, at) == is_kept(earlier, id, at)
+          }
+        }
+      }
+    }
+
+    from = number + 1
+  }
+}
+
+// Whether `pages` keeps all that `earlier` did, unless the log was over its allowance, or had
+// already dropped part of that line.
+pub spec fn drops_for_cause(
+  pages: Pages,
+  log: JobLog,
+  earlier: Pages,
+  id: Str,
+  output: [u8],
+) -> Bool {
+  log.kept_bytes > log.policy.allowance or every at: Int {
+    if is_kept(earlier, id, at) {
+      is_kept(pages, id, at) or log.dropped_last(line_at(output, at))
+    }
+  }
+}
+
+// Only a page's first and last lines can have bytes in other pages.
+fn add_loose_ends(edit ends: List<LooseEnd>, number: Int, stored: Page, trimmed: Page) {
+  claim every end in old ends { ends.has(end) }
+
+  // Beside a byte that was dropped, another of its line was dropped too or is in a listed page.
+  claim every output: List<u8>, place: Place, dropped: Int, beside: Int {
+    line = line_at(output, dropped)
+    page = page_of(beside, place.page_size)
+    if stored.is_part_of(output, place)
+        and place.number == number
+        and trimmed.fragments.all(fragment => stored.fragments.has(fragment))
+        and stored.has_offset(dropped)
+        and not trimmed.has_offset(dropped)
+        and (beside == dropped - 1 or beside == dropped + 1)
+        and line_at(output, beside) == line {
+      if page == number {
+        beside == place.log_size or not trimmed.has_offset(beside)
+      } else {
+        is_listed(ends, page, line)
+      }
+    }
+  }
+
+  if stored.fragments.first() is some(first) and not trimmed.fragments.has(first) {
+    ends.push(LooseEnd { page: number - 1, line: first.line })
+  }
+
+  if stored.fragments.last() is some(last) and not trimmed.fragments.has(last) {
+    ends.push(LooseEnd { page: number + 1, line: last.line })
+  }
+}
+
+// Trimming finds its pages by an index, of which a proof knows nothing. So this checks that it left
+// no part of a line behind, and the proof shows that there's nowhere else to look.
+pub fn check_loose_ends(ends: [LooseEnd], log: JobLog, pages: Pages, id: Str) {
+  claim every output: List<u8> {
+    if holds_bytes(log, pages, id, output) and is_whole_but(ends, log, pages, id, output) {
+      is_whole(pages, id, log.size, output)
+    }
+  }
+
+  for end in ends {
+    if pages.get((id, end.page)) is some(stored)
+        and stored.fragments.any(it => it.line == end.line) {
+      panic("a line is dropped whole")
+    }
+  }
+}

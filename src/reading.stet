@@ -1,7 +1,11 @@
 // Putting a log's lines back together from its pages. Gaps aren't stored. Each is worked out from
 // the lines on either side of it, so the lines and the gaps always add up to the whole log.
+part collector
+
+import ./contents { holds, is_kept, is_whole }
 import ./job_log { JobLog }
-import ./page { Boundary, Fragment, LineNumber }
+import ./output { has_bytes, line_at, lines_in, starts_line }
+import ./page { Boundary, Fragment, LineNumber, Page, Place, page_of }
 import ./state { Pages }
 
 // `bytes` includes the line's newline, if it has one.
@@ -17,80 +21,142 @@ pub data Limits { entries: Int, bytes: Int = 1 << 20 } where entries >= 1 and by
 
 // If line `from` was dropped, the excerpt begins with the whole of the gap that it's in.
 pub fn excerpt(log: JobLog, pages: Pages, id: Str, from: LineNumber, limits: Limits) -> Excerpt {
+  // Each line is whole, with the job's own number and bytes, and the lines and the gaps cover the
+  // log from line `from` on with no hole or overlap. Which lines are errors is only tested.
+  claim every output: List<u8> {
+    if holds(log, pages, id, output) {
+      are_true(result.entries, from, pages, id, output)
+        and result.ends_well(log, from, limits, output)
+    }
+  }
+
   if from > log.line_count() { return Excerpt { entries: [], next: from } }
 
-  var collector = Collector { from, limits }
-  for row in pages.all().under(id).from((id, last_page_before(pages, id, from) else 0)) {
-    for fragment in row.value().fragments {
-      if not collector.add(fragment) { return collector.cut_short() }
+  (first_page, reached) = start_before(log, pages, id, from)
+  var collector = Collector { from, limits, reached }
+  spec var unread = first_page
+  for row in pages.all().under(id).from((id, first_page)) {
+    invariant collector.from == from and collector.limits == limits
+    invariant every number: Int {
+      _rest.rows_left().has((id, number))
+        == (number >= unread and pages.row((id, number)) is not none)
+    }
+
+    invariant every output: List<u8> {
+      if holds(log, pages, id, output) {
+        collector.is_sound(log, pages, id, output) and collector.is_at_page(unread, log, pages, id)
+      }
+    }
+
+    spec number = row.key().1
+    stored = row.value()
+    prove row.key().0 == id and pages.row((id, number)) == stored and number >= unread
+    prove every skipped: Int {
+      if unread <= skipped < number { pages.row((id, skipped)) is none }
+    }
+
+    prove every output: List<u8> {
+      if holds(log, pages, id, output) { collector.is_at_page(number, log, pages, id) }
+    } by {
+      collector.skips_missing_pages(unread, number, log, pages, id, output)
+    }
+
+    if not collector.add_page(stored) { return collector.cut_short() }
+    spec unread = number + 1
+  }
+
+  prove every output: List<u8> {
+    if holds(log, pages, id, output) {
+      every at in collector.reached.offset..log.size { not is_kept(pages, id, at) }
     }
   }
 
-  if not collector.skip_to(log.end()) { return collector.cut_short() }
-  Excerpt { entries: collector.entries, next: log.complete_lines() + 1 }
+  collector.finish(log)
 }
 
-// Reading starts a page early, since a gap at `line` may begin there.
-fn last_page_before(pages: Pages, id: Str, line: LineNumber) -> Int? {
-  keys = pages.all_by(it => it.last_line).under(id).before((id, line)).reversed().limit(1).keys()
-  keys.first().map(key => key.1)
-}
-
-type Collector {
-  from: LineNumber,
-  limits: Limits,
-  entries: List<Entry> = [],
-  bytes: Int = 0,
-  reached: Boundary = Boundary {},  // The end of the last fragment or gap.
-}
-
-// Returns false if the excerpt is full.
-fn Collector.add(edit self, fragment: Fragment) -> Bool {
-  if fragment.line >= @from {
-    if edit @entries.last() is some(:line(line)) and line.number == fragment.line {
-      line.bytes.extend(fragment.bytes)
-      line.is_error = fragment.is_error
-    } else {
-      if not @skip_to(fragment.before()) or @is_full() { return false }
-      @entries.push(:line(line_starting_with(fragment)))
+// Finds the last page that has only earlier lines than `line`. Returns the number after that
+// page's, and where its bytes end, since a gap at `line` may begin there.
+fn start_before(log: JobLog, pages: Pages, id: Str, line: LineNumber) -> (Int, Boundary) {
+  claim every limits: Limits, output: List<u8> {
+    collector = Collector { from: line, limits, reached: result.1 }
+    if holds(log, pages, id, output) {
+      collector.is_sound(log, pages, id, output) and collector.is_at_page(result.0, log, pages, id)
     }
-
-    @bytes += fragment.bytes.size
   }
 
-  @reached = fragment.after()
-  true
+  earlier = pages.all_by(it => it.last_line).under(id).before((id, line))
+  [(_, number)] = earlier.reversed().limit(1).keys() else return (0, Boundary {})
+  if pages.get((id, number)) is some(stored)
+      and stored.fragments.last() is some(last)
+      and last.line < line {
+    return (number + 1, last.after())
+  }
+
+  panic("the index has each page under its last line")
 }
 
-fn line_starting_with(fragment: Fragment) -> Line {
-  Line {
-    number: fragment.line,
-    offset: fragment.offset,
-    bytes: fragment.bytes,
-    is_error: fragment.is_error,
+// Whether the first entry has line `from` in it, each of the others starts where the one before it
+// ends, and all of them are true. So all but the last end where a line does.
+spec fn are_true(entries: [Entry], from: Int, pages: Pages, id: Str, output: [u8]) -> Bool {
+  every at, entry in entries {
+    entry.is_true(pages, id, output)
+      and if at == 0 {
+        line_at(output, entry.start()) <= from <= line_at(output, entry.end() - 1)
+      } else {
+        entry.start() == entries[at - 1].end()
+      }
   }
 }
 
-// Adds the gap that ends at `boundary`, if there is one and it was asked for. Returns false if
-// there's no room for it.
-fn Collector.skip_to(edit self, boundary: Boundary) -> Bool {
-  if boundary.offset == @reached.offset or boundary.lines < @from { return true }
-  if @is_full() { return false }
-
-  @entries.push(:gap(Gap {
-    first_line: @reached.lines + 1,
-    last_line: boundary.lines,
-    offset: @reached.offset,
-    size: boundary.offset - @reached.offset,
-    error_lines: boundary.errors - @reached.errors,
-  }))
-
-  @reached = boundary
-  true
+// An entry starts where a line does, and has the numbers of the lines that it covers. A line has
+// the output's bytes, and a gap hides none that's kept.
+spec fn Entry.is_true(self, pages: Pages, id: Str, output: [u8]) -> Bool {
+  opaque
+  first_line = line_at(output, @start())
+  last_line = line_at(output, @end() - 1)
+  0 <= @start() < @end() and starts_line(output, @start()) and match self {
+    :line(line) => line.number == first_line
+      and line.number == last_line
+      and has_bytes(output, line.offset, line.bytes)
+    :gap(gap) => gap.first_line == first_line
+      and gap.last_line == last_line
+      and every at in @start()..@end() { not is_kept(pages, id, at) }
+  }
 }
 
-fn Collector.is_full(self) -> Bool { @entries.size >= @limits.entries or @bytes >= @limits.bytes }
+// An excerpt is only empty past the log's last line. It goes on to the end of the log, or else
+// it's full, stops where a line does, and names the line after that.
+spec fn Excerpt.ends_well(self, log: JobLog, from: Int, limits: Limits, output: [u8]) -> Bool {
+  last = @entries.last() else return from > lines_in(output, log.size) and @next == from
+  if last.end() == log.size {
+    return @next
+      == if log.status is :growing {
+        line_at(output, log.size)
+      } else {
+        lines_in(output, log.size) + 1
+      }
+  }
 
-fn Collector.cut_short(take self) -> Excerpt {
-  Excerpt { entries: @entries, next: @reached.lines + 1 }
+  last.end() < log.size
+    and starts_line(output, last.end())
+    and @next == line_at(output, last.end())
+    and (@entries.size >= limits.entries or text_size(@entries) >= limits.bytes)
+}
+
+spec fn text_size(entries: [Entry]) -> Int {
+  entries.sum(entry => if entry is :line(line) { line.bytes.size } else { 0 })
+}
+
+spec fn Entry.start(self) -> Int {
+  match self {
+    :line(line) => line.offset
+    :gap(gap) => gap.offset
+  }
+}
+
+spec fn Entry.end(self) -> Int {
+  match self {
+    :line(line) => line.offset + line.bytes.size
+    :gap(gap) => gap.offset + gap.size
+  }
 }

@@ -57,12 +57,30 @@ pub data ShownLine {
 }
 
 pub fn lines(log: JobLog, excerpt: Excerpt) -> Lines {
+  claim result.next == excerpt.next and result.size == log.size
+  claim result.entries.size == excerpt.entries.size
+  claim every at, entry in excerpt.entries { shows(result.entries[at], entry) }
+
   entries = excerpt.entries.map(entry => match entry {
     :line(line) => Entry.line(shown_line(log, line))
     :gap(gap) => Entry.gap(gap)
   })
 
   Lines { entries, next: excerpt.next, size: log.size, status: log.status }
+}
+
+// Whether the client is sent the entry's numbers and its exact bytes, in just one form.
+spec fn shows(shown: Entry, entry: reading.Entry) -> Bool {
+  match (shown, entry) {
+    (:gap(sent), :gap(gap)) => sent == gap
+    (:line(sent), :line(line)) => sent.number == line.number
+      and sent.offset == line.offset
+      and match sent.text {
+        some(text) => text.bytes == line.bytes and sent.base64 is none
+        none => sent.base64 == line.bytes
+      }
+    else => false
+  }
 }
 
 fn shown_line(log: JobLog, line: Line) -> ShownLine {

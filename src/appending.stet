@@ -5,6 +5,7 @@ import ./output { has_bytes, line_at }
 import ./placing
 import ./state { Pages }
 import ./trimming
+import ./validity { holds_some_output, later_bytes_are_free }
 
 pub table Refusal | message: Str {
   ahead           | "The offset is past the end of the log."
@@ -55,6 +56,8 @@ pub fn append(edit log: JobLog, edit pages: Pages, id: Str, offset: Size, piece:
     }
   }
 
+  claim if holds_some_output(old log, old pages, id) { holds_some_output(log, pages, id) }
+
   if offset > log.size { fail Refusal.ahead }
   if contradicts(log, pages, id, offset, piece) { fail Refusal.contradiction }
 
@@ -69,13 +72,23 @@ pub fn append(edit log: JobLog, edit pages: Pages, id: Str, offset: Size, piece:
   placing.add_fragments(log, edit pages, id, growth.fragments)
   trimming.trim(edit log, edit pages, id, edit loose_ends)
   trimming.check_loose_ends(loose_ends, log, pages, id)
+
+  prove every output: List<u8> {
+    if holds(old log, old pages, id, output) and log.size <= 1 << 48 {
+      holds_some_output(log, pages, id)
+    }
+  } by {
+    later_bytes_are_free(old log, old pages, id, output, fresh)
+    prove holds(log, pages, id, output[..stored_size] + fresh)
+  }
 }
 
 // The runner states the size, so that a finish can't overtake a piece that's still on its way.
 pub fn finish(edit log: JobLog, size: Size) {
   claim fails == (size != old log.size)
-  claim log.size == old log.size and log.page_size == old log.page_size
-  claim every output: List<u8> { log.counts(output) == (old log).counts(output) }
+  claim every pages: Pages, id: Text {
+    if holds_some_output(old log, pages, id) { holds_some_output(log, pages, id) }
+  }
 
   if size != log.size { fail Refusal.wrong_size }
   log.finish()

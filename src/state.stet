@@ -6,6 +6,7 @@ import server/store
 import ./job_log { JobLog }
 import ./log_change
 import ./page { Page }
+import ./validity
 
 // A page's key is its log's id and its number.
 pub type Pages = store.Table<(Text, Int), Page, store.OnDisk, PageIndexes>
@@ -118,6 +119,11 @@ pub State is saved_state.Stored {
 
     is_in_order = changes.all(change => change.drops_oldest_first())
     tx.guard_rule("lines are dropped oldest first, so the ending has no hole", is_in_order)
+
+    // This is only proved, and never runs. Just the tests that break a rule on purpose skip it.
+    if not tx.skips_proof {
+      proved require if validity.is_valid(before) { validity.is_valid(after) }
+    }
   }
 }
 

@@ -49,6 +49,10 @@ fn last_line(entry: Entry) -> Int {
   }
 }
 
+fn line_bytes(entries: [Entry]) -> Int {
+  entries.sum(entry => if entry is :line(line) { line.bytes.size } else { 0 })
+}
+
 fn Job.line_count(self) -> Int { model.split_lines(@output).size }
 
 fn Job.complete_lines(self) -> Int {
@@ -101,6 +105,7 @@ fn Trial.served(
   loop {
     excerpt = reading.excerpt(log, @state.pages, job.id, next, limits)
     expect excerpt.entries.size <= limits.entries
+    expect line_bytes(excerpt.entries[..max(excerpt.entries.size - 1, 0)]) < limits.bytes
     for shown in replies.lines(log, excerpt).entries {
       if shown is :line(line) {
         expect line.is_complete == (line.number <= job.complete_lines())
@@ -123,7 +128,7 @@ fn Trial.check(self, job: Job) {
   expect @served(job) == expected
 
   // The pages hold nothing but what's served.
-  served_bytes = expected.sum(entry => if entry is :line(line) { line.bytes.size } else { 0 })
+  served_bytes = line_bytes(expected)
   expect @state.pages.all().under(job.id).values().sum(stored => stored.size()) == served_bytes
   expect served_bytes <= job.rules.allowance
 

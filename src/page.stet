@@ -46,6 +46,12 @@ pub fn pin_from(edit fragments: List<Fragment>, offset: Int) {
     fragments[at] == Fragment { ..(old fragments)[at], is_pinned: fragments[at].is_pinned }
   }
 
+  claim if is_in_order(old fragments) {
+    every at, was in old fragments {
+      fragments[at].is_pinned == (was.is_pinned or was.offset >= offset)
+    }
+  }
+
   for at in reverse 0..fragments.size {
     if fragments[at].offset < offset { break }
     fragments[at].is_pinned = true

@@ -13,6 +13,11 @@ import ./runner_routes
 import ./state { database }
 
 fn add_routes(edit router: http.Router<Text>) {
+  // Every route needs a token, apart from the health check.
+  claim before http.Router.adds(_, route, _) {
+    route.entry is :credential or route.text == "GET /healthz"
+  }
+
   runner_routes.add_routes(edit router)
   reader_routes.add_routes(edit router)
   router.health("/healthz", () => true)

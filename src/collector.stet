@@ -20,7 +20,6 @@ fn Collector.add_page(edit self, stored: Page) -> Bool {
   }
 
   for at, fragment in stored.fragments {
-    invariant @from == old @from and @limits == old @limits
     invariant @reached.offset == end_before(stored, at, old @reached.offset)
     invariant every log: JobLog, pages: Pages, id: Text, number: Int, output: List<u8> {
       if (old self).is_ready_for(stored, number, log, pages, id, output) {
@@ -232,11 +231,7 @@ proof fn Collector.meets_fragments_in_turn(
     output,
   )
 
-  fragment = stored.fragments[at]
   prove stored.is_part_of(output, Place { number, page_size: log.page_size, log_size: log.size })
-  prove stored.has_offset(fragment.offset)
-    and stored.has_offset(fragment.offset + fragment.bytes.size - 1)
-  prove is_kept(pages, id, fragment.offset)
   prove every offset: Int {
     if is_kept(pages, id, offset) and page_of(offset, log.page_size) == number {
       stored.has_offset(offset)

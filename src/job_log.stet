@@ -140,7 +140,6 @@ pub fn JobLog.extend(edit self, bytes: [u8]) -> Growth {
       @counts(output) and every fragment in fragments { fragment.is_part_of(output) }
     }
   } by {
-    prove @size == old @size + bytes.size
     lines_of_part(output, old @size, bytes, bytes.size)
     newline_starts_line(output, @size)
     prove every fragment in fragments { fragment.is_part_of(output) } by {
@@ -171,7 +170,6 @@ proof fn cut_is_part_of(fragment: Fragment, piece: [u8], offset: Int, output: [u
 
   start = fragment.offset - offset
   lines_of_part(output, offset, piece, start)
-  lines_of_part(output, offset, piece, start + fragment.bytes.size - 1)
 }
 
 spec fn is_in_one_page(fragment: Fragment, page_size: PageSize) -> Bool {

@@ -40,7 +40,5 @@ pub proof fn later_bytes_are_free(log: JobLog, pages: Pages, id: Str, output: [u
   claim has_bytes(output[..log.size] + fresh, log.size, fresh)
 
   longer = output[..log.size] + fresh
-  prove every at in 0..log.size + 1 { line_at(longer, at) == line_at(output, at) } by {
-    prove longer[..at] == output[..at]
-  }
+  prove every at in 0..log.size + 1 { line_at(longer, at) == line_at(output, at) }
 }

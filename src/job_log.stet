@@ -72,6 +72,9 @@ pub fn JobLog.finish(edit self) { @status = :finished }
 
 // Marks the log as deleted, and counts `removed` as gone from its pages.
 pub fn JobLog.delete(edit self, removed: Size) {
+  // None of the job's output is left in the log's own row.
+  claim @marker_search == Search()
+
   @status = :deleted
   @kept_bytes -= removed
   @marker_search = Search()  // It holds some of the last line.

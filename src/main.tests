@@ -152,6 +152,9 @@ test "lines are served by number, or counted from the end" with scenarios {
     beyond = lines("from={Int.max_value()}")
     expect listing(beyond) == "" and beyond.int_at("next") == Int.max_value()
     expect lines("from=0").status() == 400 and lines("limit=0").status() == 400
+
+    _ = append(17, "fi")
+    expect listing(lines("from=-2")) == "4:four\n5:fi"
   })
 }
 
@@ -256,6 +259,7 @@ test "a follower who is behind doesn't wait, and a repeated piece wakes nobody" 
     _ = append(0, "one\ntwo\n")
     (behind, behind_wait) = follow_during("from=2&seen=8", () => {})
     expect listing(behind) == "2:two\n" and behind_wait == 0s
+    expect listing(client("eve").get("/logs/job/follow?limit=1")) == "1:one\n"
 
     (quiet, quiet_wait) = follow_during("from=3&seen=8&wait=10", () => { _ = append(4, "two\n") })
     expect listing(quiet) == "" and quiet.int_at("next") == 3 and quiet_wait == 10s

@@ -21,9 +21,14 @@ fn broken_by(
   if status is :deleted { log.delete(0) }
   before.logs.put("job", log)
 
-  var after = copy before, tx = saved_state.fake_tx(user_id, Moment.epoch())
+  var after = copy before
   make_edit(edit log, edit after.pages)
   after.logs.put("job", log)
+  broken_between(before, after, user_id)
+}
+
+fn broken_between(before: State, after: State, user_id: Str = "ann") -> Text {
+  var tx = saved_state.fake_tx(user_id, Moment.epoch())
   saved_state.run_rules(before, after, edit tx)
   if tx.broken_rule is some(rule) { "{rule}" } else { "none" }
 }
@@ -45,6 +50,14 @@ test "a log never shrinks, and grows only until it's finished" {
   expect broken_by(make_edit: (log, _) => log = JobLog("ann", log.policy)).contains("never shrinks")
   expect broken_by(status: :finished, make_edit: (log, _) => { _ = log.extend("c") })
     .contains("never shrinks")
+}
+
+test "a log's row is never removed, so its id is never used again" {
+  var before = State {}
+  before.logs.put("job", JobLog("ann", Wanted {}.to_policy()))
+  var after = copy before
+  after.logs.remove("job")
+  expect broken_between(before, after).contains("never shrinks")
 }
 
 // The same log again, as if it had been created in another way.
@@ -110,11 +123,10 @@ test "a log counts its own pages, and what's pinned in them" {
   // The totals of all the logs still agree.
   var before = State {}
   for id in ["a", "b"] { before.logs.put(id, JobLog("ann", Wanted {}.to_policy())) }
-  var after = copy before, log = before.log("a"), tx = saved_state.fake_tx("ann", Moment.epoch())
+  var after = copy before, log = before.log("a")
   appending.append(edit log, edit after.pages, "b", 0, "x")
   after.logs.put("a", log)
-  saved_state.run_rules(before, after, edit tx)
-  expect tx.broken_rule is some(rule) and "{rule}".contains("kept_bytes")
+  expect broken_between(before, after).contains("kept_bytes")
 }
 
 // Appends `piece`, and drops the given lines in place of those that trimming would.
@@ -152,4 +164,18 @@ test "lines are dropped oldest first, so the ending has no hole" {
   expect broken_by_dropping([each(3..6)], "ee\n", more_lines: "cc\ndd\n").contains("oldest first")
   expect broken_by_dropping([each(3..6)], "cc\ndd\nee\n").contains("oldest first")
   expect broken_by_dropping([2, each(4..7)], "cc\ndd\nee\nff\n").contains("oldest first")
+}
+
+test "the ending doesn't begin in the middle of a line" {
+  broken = broken_by(
+    more_lines: "cccccc",
+    make_edit: (log, pages) => edit_page(edit pages, stored => {
+      stored.fragments.truncate(1)
+      stored.fragments.extend(log.extend("cccc").fragments)
+      log.delete(9)
+      log.finish()
+    }),
+  )
+
+  expect broken.contains("oldest first")
 }

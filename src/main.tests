@@ -489,13 +489,14 @@ test "whatever fails during a delete, the log is whole or unreadable, and can st
 
 test "a piece that races with a delete leaves no page behind, and a reader sees all or nothing"
     with scenarios {
+  pages = each(1, 65)  // The shorter run is tried in more orders.
   with_server(() => {
-    create_with_pages(65)
+    create_with_pages(pages)
     (deleted, appended, read) = simulate(
       only: [],
       () => tasks.all(
         () => client("ann").delete("/logs/job"),
-        () => append(65 * 8192, "late\n"),
+        () => append(pages * 8192, "late\n"),
         () => lines("limit=1"),
       ),
     )

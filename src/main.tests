@@ -267,6 +267,25 @@ test "a follower who is behind doesn't wait, and a repeated piece wakes nobody" 
   })
 }
 
+// The query that README.md tells a follower to send after this reply.
+fn query_after(reply: Reply) -> Text { "from={reply.int_at("next")}&seen={reply.int_at("size")}" }
+
+test "a follower doesn't wait for an unfinished line that its last reply had no room for"
+    with scenarios {
+  with_server(() => {
+    _ = create()
+    _ = append(0, "step\n".repeat(1000) + "Waiting for a lock... ")
+    full = client("eve").get("/logs/job/follow")
+    expect full.int_at("entries.size") == 1000
+
+    (rest, rest_wait) = follow_during(query_after(full), () => {})
+    expect listing(rest) == "1001:Waiting for a lock... " and rest_wait == 0s
+
+    (_, quiet_wait) = follow_during(query_after(rest), () => {})
+    expect quiet_wait == 25s
+  })
+}
+
 test "a log that outgrows its allowance keeps its opening and its ending" with scenarios {
   with_server(() => {
     _ = create(`{"allowance":12,"opening_bytes":4}`)

@@ -243,7 +243,7 @@ test "a follower waits just if it has been told of all the output, and the job i
       excerpt = reading.excerpt(log, trial.state.pages, job.id, follower.from, limits)
       reply = replies.lines(log, excerpt)
       follower.from = reply.next
-      follower.seen = reply.size
+      follower.seen = reply.seen
       if excerpt.entries.last() is some(last) { follower.told = end_of(last) }
     }
   })

@@ -99,7 +99,7 @@ fn Collector.skip_to(edit self, boundary: Boundary) -> Bool {
 fn Collector.is_full(self) -> Bool { @entries.size >= @limits.entries or @bytes >= @limits.bytes }
 
 fn Collector.cut_short(take self) -> Excerpt {
-  Excerpt { entries: @entries, next: @reached.lines + 1 }
+  Excerpt { entries: @entries, next: @reached.lines + 1, end: @reached.offset }
 }
 
 // Ends the excerpt, once there are no more fragments.
@@ -115,7 +115,7 @@ fn Collector.finish(take self, log: JobLog) -> Excerpt {
   }
 
   if not @skip_to(log.end()) { return @cut_short() }
-  Excerpt { entries: @entries, next: log.complete_lines() + 1 }
+  Excerpt { entries: @entries, next: log.complete_lines() + 1, end: log.size }
 }
 
 // Whether the entries are true as far as the collector has reached. That's only inside a line if

@@ -62,10 +62,18 @@ pub fn JobLog.complete_lines(self) -> Int {
   if @status is :growing { @ended_lines } else { @line_count() }
 }
 
-// Whether a reader who wants `line` next, and last saw the log at `seen_size`, has anything to
+// Whether a reader who wants `line` next, and has read as far as the offset `seen`, has anything to
 // learn.
-pub fn JobLog.has_news(self, line: LineNumber, seen_size: Size) -> Bool {
-  @status is not :growing or line <= @ended_lines or (line <= @line_count() and @size > seen_size)
+pub fn JobLog.has_news(self, line: LineNumber, seen: Size) -> Bool {
+  // One who goes on from where an excerpt ended waits just if that's the end of a growing log.
+  claim if @status is not :growing { result }
+  claim every output: List<u8> {
+    if @status is :growing and @counts(output) and seen <= @size and line == line_at(output, seen) {
+      result == (seen < @size)
+    }
+  }
+
+  @status is not :growing or line <= @ended_lines or (line <= @line_count() and @size > seen)
 }
 
 pub fn JobLog.finish(edit self) { @status = :finished }

@@ -268,7 +268,7 @@ test "a follower who is behind doesn't wait, and a repeated piece wakes nobody" 
 }
 
 // The query that README.md tells a follower to send after this reply.
-fn query_after(reply: Reply) -> Text { "from={reply.int_at("next")}&seen={reply.int_at("size")}" }
+fn query_after(reply: Reply) -> Text { "from={reply.int_at("next")}&seen={reply.int_at("seen")}" }
 
 test "a follower doesn't wait for an unfinished line that its last reply had no room for"
     with scenarios {

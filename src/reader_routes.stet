@@ -36,7 +36,7 @@ fn show_lines(_: SignedIn<Text>, request: Request, id: LogId, range: Range) -> L
 
 type WaitSeconds = Int where 0 <= it <= 300
 
-// `from` and `seen` are the `next` and the `size` of the reader's last reply.
+// `from` and `seen` are the `next` and the `seen` of the reader's last reply.
 data Following is http.Query {
   from: LineNumber = 1,
   seen: Size = 0,

@@ -13,8 +13,9 @@ pub data Line { number: LineNumber, offset: Size, bytes: List<u8>, is_error: Boo
 pub data Gap { first_line: Int, last_line: Int, offset: Int, size: Int, error_lines: Int }
 pub type Entry = line(Line) | gap(Gap)
 
-// `next` is the line to ask for next. That's the last one again if it may still grow.
-pub data Excerpt { entries: List<Entry>, next: LineNumber }
+// `next` is the line to ask for next. That's the last one again if it may still grow. `end` is
+// the offset at which the entries end, or the log's size if there are none.
+pub data Excerpt { entries: List<Entry>, next: LineNumber, end: Int }
 
 // An excerpt stops after the entry with which it reaches either limit.
 pub data Limits { entries: Int, bytes: Int = 1 << 20 } where entries >= 1 and bytes >= 1
@@ -30,7 +31,7 @@ pub fn excerpt(log: JobLog, pages: Pages, id: Str, from: LineNumber, limits: Lim
     }
   }
 
-  if from > log.line_count() { return Excerpt { entries: [], next: from } }
+  if from > log.line_count() { return Excerpt { entries: [], next: from, end: log.size } }
 
   (first_page, reached) = start_before(log, pages, id, from)
   var collector = Collector { from, limits, reached }
@@ -127,7 +128,10 @@ spec fn Entry.is_true(self, pages: Pages, id: Str, output: [u8]) -> Bool {
 // An excerpt is only empty past the log's last line. It goes on to the end of the log, or else
 // it's full, stops where a line does, and names the line after that.
 spec fn Excerpt.ends_well(self, log: JobLog, from: Int, limits: Limits, output: [u8]) -> Bool {
-  last = @entries.last() else return from > lines_in(output, log.size) and @next == from
+  last = @entries.last()
+    else return from > lines_in(output, log.size) and @next == from and @end == log.size
+
+  if @end != last.end() { return false }
   if last.end() == log.size {
     return @next
       == if log.status is :growing {

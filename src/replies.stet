@@ -40,7 +40,8 @@ pub fn refusal(why: Refusal, log: JobLog) -> Response {
   http.json(409, json.encode(Refused { error: why.name, message: why.message, size: log.size }))
 }
 
-pub data Lines { entries: List<Entry>, next: Int, size: Int, status: Status }
+// `seen` is how far the entries reach. That's less than `size` if they stopped at a limit.
+pub data Lines { entries: List<Entry>, next: Int, seen: Int, size: Int, status: Status }
 pub Lines is Json
 
 pub type Entry = line(ShownLine) | gap(Gap)
@@ -57,7 +58,7 @@ pub data ShownLine {
 }
 
 pub fn lines(log: JobLog, excerpt: Excerpt) -> Lines {
-  claim result.next == excerpt.next and result.size == log.size
+  claim result.next == excerpt.next and result.seen == excerpt.end and result.size == log.size
   claim result.entries.size == excerpt.entries.size
   claim every at, entry in excerpt.entries { shows(result.entries[at], entry) }
 
@@ -66,7 +67,7 @@ pub fn lines(log: JobLog, excerpt: Excerpt) -> Lines {
     :gap(gap) => Entry.gap(gap)
   })
 
-  Lines { entries, next: excerpt.next, size: log.size, status: log.status }
+  Lines { entries, next: excerpt.next, seen: excerpt.end, size: log.size, status: log.status }
 }
 
 // Whether the client is sent the entry's numbers and its exact bytes, in just one form.

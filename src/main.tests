@@ -488,6 +488,28 @@ test "a delete that's cut short leaves the log unreadable, and a repeat complete
   })
 }
 
+// Leaves the disk no free space. Unlike with `set_disk_fault(:full)`, the store can still write in
+// the space that it holds in reserve.
+fn fill_disk() {
+  wait(1m)  // for the reserve to be set aside
+  scenarios.main_host().edit_disk(disk => disk.free_bytes = 0)
+  expect client("ann").post("/logs/job-/bytes?offset=6", "x".repeat(500_000), :text).status() == 507
+  wait(10s)  // for the store to recover from that write
+}
+
+test "a log can be deleted when the disk is full, and the delete can be repeated" with scenarios {
+  pages = each(0, 1, 64, 65)
+  with_server(() => {
+    create_with_pages(pages)
+    fill_disk()
+
+    expect client("bo").delete("/logs/job").status() == 403
+    for _ in 0..2 { expect client("ann").delete("/logs/job").status() == 204 }
+    expect lines().status() == 410
+    expect remains_of("job") == Remains { pages: 0, kept_bytes: 0 }
+  })
+}
+
 test "whatever fails during a delete, the log is whole or unreadable, and can still be removed"
     with scenarios {
   set_time_limit(120s)

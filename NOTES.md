@@ -27,5 +27,6 @@
 - A line is always served whole, even if it's over the 1 MiB at which a reply stops.
 - The allowance counts a log's own bytes, and not what's stored about each line.
 - A log stays until its runner deletes it. A delete that's cut short leaves the log unreadable, and has to be repeated to free all of its space.
+- When the disk is full, logs can still be read and deleted. Other writes get 507 until deletes have freed enough.
 - The `idempotency-key` header is ignored, since offsets do its job.
 - One token's name can have 1,000 followers waiting at once. More get 429.

@@ -75,6 +75,7 @@ fn delete(runner: Runner, id: LogId) {
     is_empty = database.change(runner.caller, (state, tx) => {
       var log = error.found(state.logs.get(id))
       access.check_may_change(log, tx)
+      tx.allow_when_full()  // A full disk would otherwise refuse a batch that finds no pages.
       removed = state.pages.remove_range(:under(id), pages_per_removal)
       log.delete(removed.sum(((_, stored)) => stored.size()))
       state.logs.put(id, log)

@@ -106,6 +106,24 @@ test "only its runner appends to a log" with scenarios {
   })
 }
 
+// The proofs know a runner only by its name, which a reader's token may have too.
+test "a reader's token changes nothing, even if it has the runner's name" with scenarios {
+  with_server(() => {
+    _ = create()
+    kill()
+    start(["READER_TOKENS=ann:{token_of("namesake")}"])
+
+    reader = client("namesake")
+    expect reader.put("/logs/new", `{}`).status() == 403
+    expect reader.post("/logs/job/bytes?offset=0", "x", :text).status() == 403
+    expect reader.post("/logs/job/finish", `{"size":0}`).status() == 403
+    expect reader.delete("/logs/job").status() == 403
+
+    summary = reader.get("/logs/job")
+    expect summary.text_at("status") == "growing" and summary.int_at("size") == 0
+  })
+}
+
 test "of pieces sent to one offset at once, those that agree with the first are accepted"
     with scenarios {
   with_server(() => {

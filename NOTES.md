@@ -3,9 +3,12 @@
 ## Open questions about the spec
 - **How is an error marked?** The spec doesn't say. Here a line is an error if it contains one of the log's markers, which its runner chooses. There's no call to mark a line afterward, since by then the line may be gone.
 - **Is a passage all or nothing?** Here it isn't. A passage that runs out of room is cut short, because otherwise one huge line next to the first error would cost the reader that error.
-- **What about a line that's too long to keep?** A surviving line keeps its bytes, so it's never shortened, and goes whole. The ending is the log's last lines with none skipped, so a line that's too long for the ending also pushes out the ordinary lines before it.
+- **What about a line that's too long to keep?** A surviving line keeps its bytes, so it's never shortened, and goes whole. The ending is the log's last lines with none skipped, so a line that's too long for the ending also pushes out the ordinary lines before it. A progress bar can be such a line. With the default policy, a bar of 4 MiB leaves no ordinary line between the opening and itself, even with 3 MiB of the allowance unused. An error at the end of a bar of 2.5 MiB is only counted in its gap, and a first line of over 1 MiB leaves no opening. The alternatives are to let `\r` end a line, or to let the opening and the ending skip a long one.
 - **What about a resent piece whose bytes were trimmed?** They can't be compared, so that part of it is taken as a repeat, and changes nothing.
-- **Who may read and write?** The spec doesn't say, and logs often hold secrets. Here every call needs a token from the operator. Any token reads every log, and only the runner that created a log changes it. Runners are trusted, so there's no quota on the number of logs.
+- **Who may read and write?** The spec doesn't say, and logs often hold secrets. Here every call needs a token from the operator. Any token reads every log, and only the runner that created a log changes it. Runners are trusted, so there's no quota on the number of logs. Nothing expires either, and nobody else can delete a retired runner's logs.
+- **How soon must deleted bytes leave the disk?** Here a deleted or trimmed line is unreadable at once, but may stay in the store's files, and so get into a backup, for up to a day. If logs are deleted because they leaked a secret, a delete could erase them, at the cost of rewriting the store.
+- **May a runner compress its pieces?** Here `content-encoding` is ignored, so a gzipped piece gets 200, and its compressed bytes become the log's for good. The alternatives are to refuse it with 415, or to unpack it.
+- **Should a follower get just the new part of an unfinished line?** Here it gets the whole line each time, so a progress bar of 2 MiB costs each follower that much for every update.
 
 ## What must always hold
 1. A line that I can read has the number and the bytes that it had in my job's output.

@@ -348,6 +348,55 @@ test "a line that's too long to keep is dropped whole, and still has its number"
   })
 }
 
+// The opening is the first short line, so the ending's room is 36 bytes, and a line may push out
+// others for its first 26.
+const small_policy = `{"allowance":40,"opening_bytes":4,"ending_bytes":20,"context_lines":1}`
+
+fn short_lines(first: Int, last: Int) -> Text {
+  var output = ""
+  for number in first..=last { output.add("{number.zero_pad(3)}\n") }
+  output
+}
+
+// How `listing` shows those lines.
+fn listed(first: Int, last: Int) -> Text {
+  var shown = ""
+  for number in first..=last { shown.add("{number}:{short_lines(number, number)}") }
+  shown
+}
+
+fn bar(size: Int) -> Text { "x".repeat(size) }
+
+// A test that calls this runs twice: with all the output in one piece, and a byte at a time.
+fn piece_sizes() -> Int { each(1000, 1) }
+
+// Appends `output` to whatever the log has, and returns its `kept_bytes`.
+fn send(output: Str, piece_size: Int) -> Int {
+  var size = append(0, "").int_at("size")
+  for piece in output.bytes.chunks(piece_size) {
+    reply = append(size, piece)
+    expect reply.status() == 200
+    size = reply.int_at("size")
+  }
+
+  append(0, "").int_at("kept_bytes")
+}
+
+test "a line that's too long to keep leaves the lines just before it" with scenarios {
+  piece_size = piece_sizes()
+  with_server(() => {
+    _ = create(small_policy)
+    kept_bytes = send(short_lines(1, 12) + bar(100), piece_size)
+    read = lines()
+    expect listing(read) == "1:001\n[2-10]{listed(11, 12)}[13-13]" and kept_bytes == 12
+    expect read.int_at("entries.4.offset") == 48 and read.int_at("entries.4.size") == 100
+
+    refused = append(45, "y")
+    expect refused.status() == 409 and refused.text_at("error") == "contradiction"
+    expect append(50, "y").status() == 200 and lines().body == read.body
+  })
+}
+
 test "a line that contains a marker is an error, even if the marker came in two pieces"
     with scenarios {
   with_server(() => {

@@ -283,3 +283,25 @@ test "the first error survives whatever comes around it, if its line fits at all
     }
   }
 }
+
+// Nor does this. It sends a line at a time, to see what each one costs.
+test "a line that's dropped leaves the kept lines before it that fit in half of ending_bytes" (
+  seed: u64,
+) {
+  var rng = random.new(seed), trial = Trial {}
+  trial.start("job", any_rules(edit rng), page_size: 1 + rng.below(24))
+  var job = copy trial.jobs[0]
+  for line in model.split_lines(any_output(edit rng)) {
+    earlier = trial.served(job).filter(entry => entry is :line(_))
+    for piece in line.chunks(1 + rng.below(line.size)) {
+      trial.send(job.id, job.output.size, piece)
+      job.output.extend(piece)
+    }
+
+    later = trial.served(job)
+    if later.last() is not some(:gap(_)) { continue }
+    for at, entry in earlier {
+      if 2 * line_bytes(earlier[at..]) <= job.rules.ending { expect later.has(entry) }
+    }
+  }
+}

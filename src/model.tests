@@ -18,6 +18,35 @@ pub fn split_lines(output: [u8]) -> List<List<u8>> {
 
 // Says of each line whether it survives.
 pub fn survivors(lines: [List<u8>], rules: Rules) -> List<Bool> {
+  var kept = List<Bool>()
+  for at, line in lines {
+    earlier = lines[..at]
+    is_chosen = chosen(earlier, rules)
+    room = rules.allowance - total_size(earlier, is_chosen)
+    space = min(line.size, room - rules.ending / 2)
+    for oldest in 0..at {
+      if total_size(earlier, kept) + space > rules.allowance and not is_chosen[oldest] {
+        kept[oldest] = false
+      }
+    }
+
+    kept.push(total_size(earlier, kept) + line.size <= rules.allowance)
+  }
+
+  kept
+}
+
+fn total_size(lines: [List<u8>], counts: [Bool]) -> Int {
+  var total = 0
+  for at, line in lines {
+    if counts[at] { total += line.size }
+  }
+
+  total
+}
+
+// Says of each line whether it's in the opening or a passage.
+fn chosen(lines: [List<u8>], rules: Rules) -> List<Bool> {
   var kept = List.filled(lines.size, false)
   ended = lines.count(line => line.ends_with("\n"))
   for at in 0..ended {
@@ -36,10 +65,6 @@ pub fn survivors(lines: [List<u8>], rules: Rules) -> List<Bool> {
     for at in error + 1..min(error + 1 + rules.context, ended) {
       if not keep_within(edit kept, lines, at, room) { break }
     }
-  }
-
-  for at in reverse 0..lines.size {
-    if not keep_within(edit kept, lines, at, rules.allowance) { break }
   }
 
   kept

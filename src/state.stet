@@ -114,11 +114,11 @@ pub State is saved_state.Stored {
 
     tx.guard_rule("a log loses nothing until it outgrows its allowance", keeps_all)
 
+    is_in_order = changes.all(change => change.drops_oldest_first())
+    tx.guard_rule("lines are dropped oldest first, unless they're too long", is_in_order)
+
     is_needed = changes.all(change => change.drops_only_for_room())
     tx.guard_rule("a line is dropped only if there's no room for it", is_needed)
-
-    is_in_order = changes.all(change => change.drops_oldest_first())
-    tx.guard_rule("lines are dropped oldest first, so the ending has no hole", is_in_order)
 
     // This is only proved, and never runs. Just the tests that break a rule on purpose skip it.
     if not tx.skips_proof {

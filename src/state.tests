@@ -1,7 +1,10 @@
 // These tests break each rule in `State.rules` on purpose. The routes never do, so nothing else
 // would notice if a rule were weakened or removed.
+import random
 import ./appending
 import ./job_log { Status }
+import ./model { Rules }
+import ./placing
 import ./policy { Wanted }
 
 const first_page = ("job", 0)
@@ -130,16 +133,26 @@ test "a log counts its own pages, and what's pinned in them" {
 }
 
 // Appends `piece`, and drops the given lines in place of those that trimming would.
-fn broken_by_dropping(lines: [Int], piece: Str, more_lines: Str = "") -> Text {
-  broken_by(more_lines: more_lines, make_edit: (log, pages) => edit_page(edit pages, stored => {
-    for fragment in log.extend(piece).fragments { stored.add(fragment) }
+fn append_dropping(edit log: JobLog, edit pages: Pages, lines: [Int], piece: [u8]) {
+  stored_size = log.size
+  growth = log.extend(piece)
+  placing.pin_stored(log, edit pages, "job", growth.pin_from, stored_size)
+  placing.add_fragments(log, edit pages, "job", growth.fragments)
+  edit_page(edit pages, stored => {
     size = stored.size()
     stored.fragments.retain(fragment => not lines.has(fragment.line))
 
     // That's the only way to correct `kept_bytes` from outside, and it leaves the log finished.
     log.delete(size - stored.size())
     log.finish()
-  }))
+  })
+}
+
+fn broken_by_dropping(lines: [Int], piece: Str, more_lines: Str = "") -> Text {
+  broken_by(
+    more_lines: more_lines,
+    make_edit: (log, pages) => append_dropping(edit log, edit pages, lines, piece),
+  )
 }
 
 test "a log loses nothing until it outgrows its allowance" {
@@ -160,7 +173,7 @@ test "a line is dropped only if there's no room for it" {
   expect broken_by_dropping([2, 3], "cc\ndd\nee\n").contains("no room")
 }
 
-test "lines are dropped oldest first, so the ending has no hole" {
+test "lines that aren't too long are dropped oldest first" {
   expect broken_by_dropping([each(3..6)], "ee\n", more_lines: "cc\ndd\n").contains("oldest first")
   expect broken_by_dropping([each(3..6)], "cc\ndd\nee\n").contains("oldest first")
   expect broken_by_dropping([2, each(4..7)], "cc\ndd\nee\nff\n").contains("oldest first")
@@ -178,4 +191,76 @@ test "the ending doesn't begin in the middle of a line" {
   )
 
   expect broken.contains("oldest first")
+}
+
+// The room is 9 bytes, and a line may make space for its first 8. So a blank line can outlast it.
+test "only a line that's too long leaves a gap in the ending, and it pushes out no more than it may" {
+  expect broken_by_dropping([2, 4], "\n12345678\n") == "none"
+  expect broken_by_dropping([2, 4, 5], "\n12345678\n12345678\ndd\n") == "none"
+  expect broken_by_dropping([2, 4], "\n1234567\n").contains("oldest first")
+  expect broken_by_dropping([2, 4, 5], "\n12345678\ndd\nee\n").contains("oldest first")
+  expect broken_by_dropping([2, 3, 4], "12345678\n", more_lines: "\n").contains("no room")
+  expect broken_by_dropping([2, 3], "12345678\n", more_lines: "\n").contains("no room")
+
+  // It fits once line 2 has gone, whether or not a line follows.
+  expect broken_by_dropping([2], "12345678\n") == "none"
+  expect broken_by_dropping([2, 3], "12345678\n").contains("no room")
+  expect broken_by_dropping([3], "12345678\n").contains("no room")
+}
+
+test "a line that's too long isn't kept in part" {
+  broken = broken_by(more_lines: "c", make_edit: (log, _) => {
+    _ = log.extend("123456789")
+    log.delete(9)
+    log.finish()
+  })
+
+  expect broken.contains("oldest first")
+}
+
+// The rules see every line's size if a piece is all in one line, so then they have no excuse.
+test "of the ways to trim after a piece of one line, the rules allow just the model's" (seed: u64) {
+  var rng = random.new(seed), output = List<u8>(), before = State {}
+  ending = rng.below(21)
+  rules = Rules { allowance: 24, opening: 4, ending, context: 1, markers: ["!"] }
+  wanted = Wanted {
+    allowance: 24,
+    opening_bytes: 4,
+    ending_bytes: ending,
+    context_lines: 1,
+    error_markers: ["!"],
+  }
+
+  var log = JobLog("ann", wanted.to_policy())
+  appending.append(edit log, edit before.pages, "job", 0, "a\n")
+  output.extend("a\n")
+  for _ in 0..12 {
+    before.logs.put("job", log)
+    text = "x".repeat(1 + rng.below(if rng.below(3) == 0 { 24 } else { 4 }))
+    piece = text + ["\n", "\n", "\n", "\n", "!\n", "", ""][rng.below(7)]
+    output.extend(piece)
+    kept = model.survivors(model.split_lines(output), rules)
+    right = List.filled_by(kept.size, at => at + 1).filter(line => not kept[line - 1])
+
+    // A wrong way differs in one or two lines, of those that are stored or new.
+    stored = (before.pages.get(first_page) else Page {}).fragments.map(it => Int(it.line))
+    choices = stored + if log.line_count() < kept.size { [kept.size] } else { [] }
+    for at, first in choices {
+      for second in choices[at..] {
+        wrong = right.filter(line => line != first and line != second)
+          + [first, second].filter(line => not right.has(line))
+        expect broken_after(before, wrong, piece) != "none"
+      }
+    }
+
+    expect broken_after(before, right, piece) == "none"
+    appending.append(edit log, edit before.pages, "job", log.size, piece)
+  }
+}
+
+fn broken_after(before: State, dropped: [Int], piece: [u8]) -> Text {
+  var after = copy before, log = before.log("job")
+  append_dropping(edit log, edit after.pages, dropped, piece)
+  after.logs.put("job", log)
+  broken_between(before, after)
 }

@@ -3,7 +3,6 @@
 ## Open questions about the spec
 - **How is an error marked?** The spec doesn't say. Here a line is an error if it contains one of the log's markers, which its runner chooses. There's no call to mark a line afterward, since by then the line may be gone.
 - **Is a passage all or nothing?** Here it isn't. A passage that runs out of room is cut short, because otherwise one huge line next to the first error would cost the reader that error.
-- **What about a line that's too long to keep?** A surviving line keeps its bytes, so it's never shortened, and goes whole. The ending is the log's last lines with none skipped, so a line that's too long for the ending also pushes out the ordinary lines before it. A progress bar can be such a line. With the default policy, a bar of 4 MiB leaves no ordinary line between the opening and itself, even with 3 MiB of the allowance unused. An error at the end of a bar of 2.5 MiB is only counted in its gap, and a first line of over 1 MiB leaves no opening. The alternatives are to let `\r` end a line, or to let the opening and the ending skip a long one.
 - **What about a resent piece whose bytes were trimmed?** They can't be compared, so that part of it is taken as a repeat, and changes nothing.
 - **Who may read and write?** The spec doesn't say, and logs often hold secrets. Here every call needs a token from the operator. Any token reads every log, and only the runner that created a log changes it. Runners are trusted, so there's no quota on the number of logs. Nothing expires either, and nobody else can delete a retired runner's logs.
 - **How soon must deleted bytes leave the disk?** Here a deleted or trimmed line is unreadable at once, but may stay in the store's files, and so get into a backup, for up to a day. If logs are deleted because they leaked a secret, a delete could erase them, at the cost of rewriting the store.
@@ -15,13 +14,16 @@
 2. A piece that I send again is never appended twice, and a piece that was acknowledged is never lost.
 3. A piece that contradicts retained bytes is refused, and changes nothing.
 4. A log never keeps more than its allowance, and loses nothing until it outgrows it.
-5. Trimming keeps the opening and the ending, drops the oldest of the other lines first and only for want of room, and never lets a later error push out an earlier one.
-6. Every line that's missing is in a gap that says what was there.
-7. Nobody reads a log without a token, and nobody but its runner changes it.
-8. A log's policy never changes, a finished log never grows or reopens, and a deleted one never returns.
+5. Trimming keeps the opening and the ending, drops the oldest of the other lines first and only for want of room, and never lets a later error push out an earlier one. Only a line that's too long to keep goes out of turn, and nothing that was dropped comes back.
+6. A line that's too long to keep never costs me the lines just before it: those that were still kept, and that fit in half of `ending_bytes`, are there after it's dropped.
+7. What a log keeps doesn't depend on how my output was cut into pieces.
+8. Every line that's missing is in a gap that says what was there.
+9. Nobody reads a log without a token, and nobody but its runner changes it.
+10. A log's policy never changes, a finished log never grows or reopens, and a deleted one never returns.
 
 ## Other rules
 - Only `\n` ends a line. A `\r` is an ordinary byte, so a progress bar is one long line.
+- A log that an earlier version stored keeps what it has, and follows today's rule for long lines from its next piece.
 - A marker matches its exact bytes, anywhere in a line. With no markers, nothing is an error.
 - Creating a log again gets 200 if the policy is the same, and otherwise 409 `other_policy`.
 - Another runner's log gets 403 `not_yours`.

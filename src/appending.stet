@@ -70,7 +70,8 @@ pub fn append(edit log: JobLog, edit pages: Pages, id: Str, offset: Size, piece:
   growth = log.extend(piece[repeated..])
   placing.pin_stored(log, edit pages, id, growth.pin_from, stored_size)
   placing.add_fragments(log, edit pages, id, growth.fragments)
-  trimming.trim(edit log, edit pages, id, edit loose_ends)
+  drops = trimming.choose_drops(log, pages, id, growth)
+  trimming.trim(edit log, edit pages, id, drops, edit loose_ends)
   trimming.check_loose_ends(loose_ends, log, pages, id)
 
   prove every output: List<u8> {

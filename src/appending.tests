@@ -1,6 +1,7 @@
 // These tests send generated logs in generated pieces, and compare what's served with the model.
 import random
 import server/saved_state
+import ./job_log { Growth }
 import ./model { Rules }
 import ./policy { Policy }
 import ./reading { Entry, Gap, Limits, Line }
@@ -304,4 +305,34 @@ test "a line that's dropped leaves the kept lines before it that fit in half of 
       if 2 * line_bytes(earlier[at..]) <= job.rules.ending { expect later.has(entry) }
     }
   }
+}
+
+// Earlier versions stored the same rows, but let a line push out others for all of its bytes.
+fn Trial.store_by_old_rule(edit self, id: Str, output: [u8]) {
+  var log = @log(id), ends = List<trimming.LooseEnd>()
+  growth = Growth { ..log.extend(output), long_lines: [] }
+  placing.add_fragments(log, edit @state.pages, id, growth.fragments)
+  drops = trimming.choose_drops(log, @state.pages, id, growth)
+  trimming.trim(edit log, edit @state.pages, id, drops, edit ends)
+  @state.logs.put(id, log)
+}
+
+test "a long line that was stored by the old rule stays while it fits, and pushes out no more" {
+  (stored, piece, kept) = each(
+    (30, "x\n", "1 12 13"),
+    (30, "xx\n", "1 12"),
+    (35, "\n", "1 13"),
+    (35, "x\n", "1"),
+    (100, "\nok\n", "1 14"),
+  )
+
+  var trial = Trial {}
+  rules = Rules { allowance: 40, opening: 4, ending: 20, context: 1, markers: [] }
+  trial.start("job", rules, page_size: 16)
+  output = "abc\n".repeat(12) + "x".repeat(stored)
+  trial.store_by_old_rule("job", output)
+  trial.send("job", output.size, piece)
+
+  served = trial.served(Job { id: "job", rules, output: concat([output, piece]) })
+  expect served.filter(entry => entry is :line(_)).map(it => "{last_line(it)}").join(" ") == kept
 }

@@ -1,5 +1,6 @@
 // What's known about one log, apart from its bytes.
 import server/store
+import ./ending { Drops, LongLine }
 import ./markers { Search }
 import ./output { has_bytes, line_at, lines_in, lines_of_part, newline_starts_line, starts_line }
 import ./page { Boundary, Fragment, LineNumber, Page, Place, is_run, offset_of, page_of }
@@ -100,8 +101,9 @@ pub fn JobLog.end(self) -> Boundary {
 }
 
 // What a log's new bytes add to its pages. The stored bytes from `pin_from` on have to be pinned,
-// which is none of them if it's the size that the log had.
-pub data Growth { fragments: List<Fragment>, pin_from: Int }
+// which is none of them if it's the size that the log had. `long_lines` leaves out one that has
+// already been dropped.
+pub data Growth { fragments: List<Fragment>, pin_from: Int, long_lines: List<LongLine> }
 
 // Counts `bytes` as the log's next ones, and cuts them at the end of each line and page.
 pub fn JobLog.extend(edit self, bytes: [u8]) -> Growth {
@@ -121,7 +123,7 @@ pub fn JobLog.extend(edit self, bytes: [u8]) -> Growth {
     }
   }
 
-  var fragments = List<Fragment>(), pin_from = @size, done = 0
+  var fragments = List<Fragment>(), long_lines = List<LongLine>(), pin_from = @size, done = 0
   while done < bytes.size {
     invariant @size == old @size + done
       and @ended_lines == old @ended_lines + newlines(bytes[..done])
@@ -138,6 +140,10 @@ pub fn JobLog.extend(edit self, bytes: [u8]) -> Growth {
     part = if in_page.find('\n') is some(newline) { in_page[..newline + 1] } else { in_page }
     fragments.push(@add_part(part))
     done += part.size
+
+    if (part.ends_with("\n") or done == bytes.size) and @long_open_line() is some(line) {
+      long_lines.push(line)
+    }
 
     if part.ends_with("\n") {
       first_pinned = @size - @end_line()
@@ -158,7 +164,7 @@ pub fn JobLog.extend(edit self, bytes: [u8]) -> Growth {
     }
   }
 
-  Growth { fragments, pin_from }
+  Growth { fragments, pin_from, long_lines }
 }
 
 spec fn newlines(bytes: [u8]) -> Int { bytes.count(byte => byte == '\n') }
@@ -203,6 +209,14 @@ fn JobLog.add_part(edit self, part: [u8]) -> Fragment {
   fragment
 }
 
+// The line that's being added, if it's longer than the space it may make and hasn't been dropped.
+fn JobLog.long_open_line(self) -> LongLine? {
+  number = @ended_lines + 1
+  space = @pins.line_space(@policy)
+  if @open_line_size <= space or @last_dropped_line == number { return none }
+  LongLine { number, offset: @size - @open_line_size, size: @open_line_size, space }
+}
+
 // Returns how many bytes at the end of the log to pin.
 fn JobLog.end_line(edit self) -> Size {
   pinned = @pins.add_line(@policy, @open_line_size, @marker_search.is_found)
@@ -218,31 +232,45 @@ pub spec fn JobLog.dropped_last(self, line: Int) -> Bool {
   @last_dropped_line is some(dropped) and dropped == line
 }
 
-// Drops lines that aren't pinned, oldest first, until the log is within its allowance. It has to be
-// given the pages in order. Once part of a line is dropped, so is the rest, even if it comes later.
-pub fn JobLog.trim(edit self, stored: Page) -> Page {
-  // What survives is untouched, and includes all that's pinned.
-  claim every fragment in result.fragments { stored.fragments.has(fragment) }
+// What has to go of the log's new fragments, whatever room there is: once part of a line is
+// dropped, so is the rest.
+pub fn JobLog.first_drops(self, fragments: [Fragment]) -> Drops {
+  claim result.fits_until >= @size + @policy.allowance - @kept_bytes
+  claim every line: LineNumber {
+    if result.has(line) { @dropped_last(line) }
+  }
+
+  var drops = Drops(fits_until: @size - (@kept_bytes - @policy.allowance))
+  for fragment in fragments {
+    if @last_dropped_line != fragment.line { break }
+    drops.add_too_long(fragment.line, fragment.offset, fragment.bytes.size)
+  }
+
+  drops
+}
+
+// Takes the dropped lines out of a page. It has to be given the pages in order.
+pub fn JobLog.trim(edit self, stored: Page, drops: Drops) -> Page {
+  // What survives is untouched, and is just what's pinned or wasn't chosen to go.
+  claim every fragment in result.fragments {
+    stored.fragments.has(fragment) and (fragment.is_pinned or not drops.has(fragment.line))
+  }
+
   claim every fragment in stored.fragments {
-    if fragment.is_pinned { result.fragments.has(fragment) }
+    if fragment.is_pinned or not drops.has(fragment.line) { result.fragments.has(fragment) }
   }
 
   claim every output: List<u8>, place: Place {
     if stored.is_part_of(output, place) { result.is_part_of(output, place) }
   }
 
-  // It drops enough, and begins on no line while the log is within its allowance.
-  claim @kept_bytes == old @kept_bytes - stored.size() + result.size()
-  claim @kept_bytes <= @policy.allowance or result.fragments.all(fragment => fragment.is_pinned)
-  claim if old @kept_bytes <= @policy.allowance {
-    every fragment in stored.fragments {
-      result.fragments.has(fragment) or old @last_dropped_line == fragment.line
+  claim every output: List<u8>, place: Place, at: Int {
+    if stored.is_part_of(output, place) and stored.has_offset(at) {
+      result.has_offset(at) or drops.has(line_at(output, at))
     }
   }
 
-  claim if old @kept_bytes <= @policy.allowance {
-    @kept_bytes <= @policy.allowance and @last_dropped_line == old @last_dropped_line
-  }
+  claim @kept_bytes == old @kept_bytes - stored.size() + result.size()
 
   var survivors = List<Fragment>()
   for done, fragment in stored.fragments {
@@ -250,14 +278,8 @@ pub fn JobLog.trim(edit self, stored: Page) -> Page {
       == old @kept_bytes
         - stored.fragments[..done].sum(it => it.bytes.size)
         + survivors.sum(it => it.bytes.size)
-    invariant if old @kept_bytes <= @policy.allowance {
-      @last_dropped_line == old @last_dropped_line and every seen in stored.fragments[..done] {
-        survivors.has(seen) or old @last_dropped_line == seen.line
-      }
-    }
 
-    is_due = @kept_bytes > @policy.allowance or @last_dropped_line == fragment.line
-    if is_due and not fragment.is_pinned {
+    if drops.has(fragment.line) and not fragment.is_pinned {
       @kept_bytes -= fragment.bytes.size
       @last_dropped_line = fragment.line
     } else {

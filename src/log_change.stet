@@ -145,7 +145,12 @@ pub fn LogChange.drops_only_for_room(self) -> Bool {
   for loss in @losses {
     // A line that's longer than the room was never kept, but may have pushed out another.
     longest = loss.size - (loss.lines - 1)
-    may_be_pushed_out = if longest > loss.room { loss.lines > 1 } else { needed + longest > allowance }
+    may_be_pushed_out = if longest > loss.room {
+      loss.lines > 1
+    } else {
+      needed + longest > allowance
+    }
+
     if may_be_pushed_out and @is_before_ending(loss.first_line) { return true }
 
     // Otherwise each of its lines made all the space that it may, and still didn't fit.

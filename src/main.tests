@@ -397,6 +397,74 @@ test "a line that's too long to keep leaves the lines just before it" with scena
   })
 }
 
+test "the ending keeps its gaps through a restart, and its lines are later dropped in turn"
+    with scenarios {
+  piece_size = piece_sizes()
+  with_server(() => {
+    _ = create(small_policy)
+    _ = send(short_lines(1, 12) + bar(100), piece_size)
+    kill()
+    start([])
+
+    expect send("\n" + short_lines(14, 20), piece_size) == 40
+    expect listing(lines()) == "1:001\n[2-10]{listed(11, 12)}[13-13]{listed(14, 20)}"
+    expect lines().int_at("entries.4.size") == 101
+
+    _ = send(short_lines(21, 21), piece_size)
+    expect listing(lines()) == "1:001\n[2-11]12:012\n[13-13]{listed(14, 21)}"
+  })
+}
+
+test "one piece can end a dropped line, and push out the lines on both sides of it" with scenarios {
+  with_server(() => {
+    _ = create(small_policy)
+    _ = send(short_lines(1, 12) + bar(100), 1000)
+    expect send("{bar(50)}\n{short_lines(14, 30)}", 1000) == 40
+    expect listing(lines()) == "1:001\n[2-21]{listed(22, 30)}"
+  })
+}
+
+test "a long line stays just if it fits without pushing out anything more" with scenarios {
+  piece_size = piece_sizes()
+  (short, size, kept_bytes, expected) = each(
+    (12, 27, 40, "1:001\n[2-10]{listed(11, 12)}13:{bar(27)}\n"),
+    (12, 28, 12, "1:001\n[2-10]{listed(11, 12)}[13-13]"),
+    (2, 31, 40, "{listed(1, 2)}3:{bar(31)}\n"),
+    (2, 32, 8, "{listed(1, 2)}[3-3]"),
+  )
+
+  with_server(() => {
+    _ = create(small_policy)
+    expect send("{short_lines(1, short)}{bar(size)}\n", piece_size) == kept_bytes
+    expect listing(lines()) == expected
+
+    last = lines("from=-1")
+    if last.text_at("entries.0.type") == "gap" { expect last.int_at("entries.0.size") == size + 1 }
+  })
+}
+
+test "a passage leaves the ending less room for the long lines after it" with scenarios {
+  piece_size = piece_sizes()
+  with_server(() => {
+    _ = create(small_policy)
+    output = "{short_lines(1, 12)}{bar(100)}\nERROR\n{short_lines(15, 19)}{bar(100)}\n"
+    expect send(output, piece_size) == 22
+    expect listing(lines()) == "1:001\n[2-13]14:ERROR\n15:015\n[16-17]{listed(18, 19)}[20-20]"
+  })
+}
+
+test "an error that's too long to keep is counted in its gap, and leaves the lines before it"
+    with scenarios {
+  piece_size = piece_sizes()
+  with_server(() => {
+    _ = create(small_policy)
+    _ = send("{short_lines(1, 12)}{bar(100)}ERROR\n", piece_size)
+    read = lines()
+    expect listing(read) == "1:001\n[2-10]{listed(11, 12)}[13-13]"
+    expect read.int_at("entries.4.size") == 106 and read.int_at("entries.4.error_lines") == 1
+  })
+}
+
 test "a line that contains a marker is an error, even if the marker came in two pieces"
     with scenarios {
   with_server(() => {

@@ -18,11 +18,20 @@ pub fn Pins.new() -> Pins { Pins {} }
 // How many more bytes can be pinned without taking the ending's share.
 fn Pins.room(self, policy: Policy) -> Int { policy.allowance - policy.ending_bytes - @bytes }
 
+// For how many of its first bytes the next line may push out older ones. The rest of the ending's
+// room is left to those, in case it turns out too long to keep.
+pub fn Pins.line_space(self, policy: Policy) -> Int {
+  // So a line that could be pinned is never dropped as too long.
+  claim result >= @room(policy)
+
+  policy.allowance - @bytes - policy.ending_bytes / 2
+}
+
 // Takes the log's next complete line. Returns how many bytes at the end of the log to pin.
 //
 // A passage has its error line, then the lines before it, nearest first, and then those after it.
 // On each side it stops at the first line that doesn't fit. The lines before are still stored if
-// they fit, since the ending has the use of all the room that isn't pinned yet.
+// they fit, since no line may make less space than can still be pinned.
 pub fn Pins.add_line(edit self, policy: Policy, size: Size, is_error: Bool) -> Size {
   // Nothing is unpinned, and the ending's share is never taken.
   claim @bytes == old @bytes + result

@@ -1,8 +1,9 @@
 // Dropping lines from a log's pages, until it's within its allowance.
 import ./contents { holds_bytes, is_kept, is_whole, leaves_other_logs }
-import ./job_log { JobLog }
+import ./ending { Drops, StoredLine }
+import ./job_log { Growth, JobLog }
 import ./output { line_at }
-import ./page { Page, Place, page_of }
+import ./page { LineNumber, Page, Place, page_of }
 import ./state { Pages }
 
 // Part of `line` is gone, so the page with this number mustn't be left with any of it.
@@ -47,12 +48,52 @@ pub fn open_end(log: JobLog, pages: Pages, id: Str) -> List<LooseEnd> {
   [LooseEnd { page: log.page_at(log.size), line: log.line_count() }]
 }
 
-// Adds a loose end wherever a line that it drops may go on in another page.
-pub fn trim(edit log: JobLog, edit pages: Pages, id: Str, edit ends: List<LooseEnd>) {
+// Chooses the lines to drop, once the log has counted its growth and the pages have it.
+pub fn choose_drops(log: JobLog, pages: Pages, id: Str, growth: Growth) -> Drops {
+  // It drops enough, and begins on no line while the log is within its allowance.
+  claim result.fits_until >= log.size
+  claim if log.kept_bytes <= log.policy.allowance {
+    every line: LineNumber {
+      if result.has(line) { log.dropped_last(line) }
+    }
+  }
+
+  var drops = log.first_drops(growth.fragments)
+  if drops.fits_until < log.size {
+    oldest = oldest_lines(pages, id, drops, log.size - drops.fits_until)
+    drops.fit(oldest, growth.long_lines, log.size)
+  }
+
+  drops
+}
+
+// The first lines that are neither pinned nor dropped yet, as many as it takes to have `bytes`.
+fn oldest_lines(pages: Pages, id: Str, drops: Drops, bytes: Int) -> List<StoredLine> {
+  var lines = List<StoredLine>(), total = 0
+  for row in pages.all_with_key(it => it.trimmable, id) {
+    for fragment in row.value().fragments {
+      if fragment.is_pinned or drops.has(fragment.line) { continue }
+      if edit lines.last() is some(last) and last.number == fragment.line {
+        last.size += fragment.bytes.size
+      } else {
+        if total >= bytes { return lines }
+        lines.push(StoredLine { number: fragment.line, size: fragment.bytes.size })
+      }
+
+      total += fragment.bytes.size
+    }
+  }
+
+  lines
+}
+
+// Takes the dropped lines out of the pages. Adds a loose end wherever one may go on in another
+// page.
+pub fn trim(edit log: JobLog, edit pages: Pages, id: Str, drops: Drops, edit ends: List<LooseEnd>) {
   claim leaves_other_logs(pages, old pages, id)
   claim every output: List<u8> {
     if holds_bytes(old log, old pages, id, output) {
-      holds_bytes(log, pages, id, output) and drops_for_cause(pages, old log, old pages, id, output)
+      holds_bytes(log, pages, id, output) and loses_only(drops, pages, old pages, id, output)
     }
   }
 
@@ -66,15 +107,13 @@ pub fn trim(edit log: JobLog, edit pages: Pages, id: Str, edit ends: List<LooseE
   // Each search resumes here, or it would have to step over every page that was just removed.
   var from = 0
   loop {
-    invariant if old log.kept_bytes <= log.policy.allowance {
-      log.kept_bytes <= log.policy.allowance
-        and every line: Int { log.dropped_last(line) == (old log).dropped_last(line) }
+    invariant every output: List<u8> {
+      if holds_bytes(old log, old pages, id, output) { holds_bytes(log, pages, id, output) }
     }
 
     invariant every output: List<u8> {
       if holds_bytes(old log, old pages, id, output) {
-        holds_bytes(log, pages, id, output)
-          and drops_for_cause(pages, old log, old pages, id, output)
+        loses_only(drops, pages, old pages, id, output)
       }
     }
 
@@ -89,8 +128,13 @@ pub fn trim(edit log: JobLog, edit pages: Pages, id: Str, edit ends: List<LooseE
     [(_, number)] = trimmable.limit(1).keys() else return
     key = (id, number)
     oldest = pages.get(key) else panic("the index has only this log's pages under its id")
-    trimmed = log.trim(oldest)
-    if trimmed.fragments.size == oldest.fragments.size { return }
+    trimmed = log.trim(oldest, drops)
+    from = number + 1
+    if trimmed.fragments.size == oldest.fragments.size {
+      // The oldest lines are gone, so any others are among the too long ones' pages.
+      from = max(from, log.page_at(drops.too_long_from else return))
+      continue
+    }
 
     spec earlier = pages
     spec left = trimmed
@@ -110,24 +154,13 @@ pub fn trim(edit log: JobLog, edit pages: Pages, id: Str, edit ends: List<LooseE
         }
       }
     }
-
-    from = number + 1
   }
 }
 
-// Whether `pages` keeps all that `earlier` did, unless the log was over its allowance, or had
-// already dropped part of that line.
-pub spec fn drops_for_cause(
-  pages: Pages,
-  log: JobLog,
-  earlier: Pages,
-  id: Str,
-  output: [u8],
-) -> Bool {
-  log.kept_bytes > log.policy.allowance or every at: Int {
-    if is_kept(earlier, id, at) {
-      is_kept(pages, id, at) or log.dropped_last(line_at(output, at))
-    }
+// Whether `pages` keeps all that `earlier` did, apart from the lines that were chosen to go.
+pub spec fn loses_only(drops: Drops, pages: Pages, earlier: Pages, id: Str, output: [u8]) -> Bool {
+  every at: Int {
+    if is_kept(earlier, id, at) { is_kept(pages, id, at) or drops.has(line_at(output, at)) }
   }
 }
 

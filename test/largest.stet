@@ -9,7 +9,16 @@ const token = "0123456789abcdef-runner"
 const max_piece = 1 << 20
 const max_allowance = 32 << 20
 
-data Entry { kind: Text, number: Int = 0, text: Text = "", first_line: Int = 0, last_line: Int = 0 }
+data Entry {
+  kind: Text,
+  offset: Int,
+  number: Int = 0,
+  text: Text = "",
+  first_line: Int = 0,
+  last_line: Int = 0,
+  size: Int = 0,
+}
+
 Entry is Json { kind as "type" }
 data Lines is Json { entries: List<Entry>, size: Int }
 data Summary is Json { size: Int, lines: Int, kept_bytes: Int }
@@ -100,6 +109,35 @@ fn try_longest_line(api: web.Client) {
   check(append(api, "long", max_allowance, "x\nok\n").kept_bytes == 3, "a byte more drops it")
 }
 
+fn gap(first_line: Int, last_line: Int, offset: Int, size: Int) -> Entry {
+  Entry { kind: "gap", first_line, last_line, offset, size }
+}
+
+// The job dies in a progress bar that's longer than the default allowance.
+fn try_long_bar(api: web.Client) {
+  create(api, "bar", "\{}")
+  output = ("-".repeat(99) + "\n").repeat(60_000) + "x".repeat(4_300_000)
+  check(send_all(api, "bar", output).kept_bytes == 1_572_700, "the bar leaves half of the ending")
+
+  middle = read(api, "/logs/bar/lines?from=10485&limit=3")
+  check(middle[1] == gap(10_486, 54_758, 1_048_500, 4_427_300), "the oldest lines made space")
+  check(middle[0].number == 10_485 and middle[2].number == 54_759, "lines surround that gap")
+
+  last = read(api, "/logs/bar/lines?from=-20")
+  check(last.size == 20 and last[..19].all(it => it.kind == "line"), "the last lines are there")
+  check(last[19] == gap(60_001, 60_001, 6_000_000, 4_300_000), "the bar is a gap")
+}
+
+// With no room for the ending, even a blank line is too long.
+fn try_most_long_lines(api: web.Client) {
+  create(api, "full", `{"allowance":1,"opening_bytes":1,"ending_bytes":0}`)
+  check(send_all(api, "full", "\n".repeat(2 * max_piece)).kept_bytes == 1, "the opening is left")
+
+  // Each long line leaves a gap between two blank ones, and the last two of those outlast it.
+  create(api, "holes", `{"allowance":4,"opening_bytes":0,"ending_bytes":4}`)
+  check(send_all(api, "holes", "\nxxxx\n".repeat(350_000)).kept_bytes == 2, "two lines are left")
+}
+
 fn try_longest_error(api: web.Client) {
   create(api, "error", "\{\"allowance\":{max_allowance},\"opening_bytes\":0,\"ending_bytes\":0}")
   summary = send_all(api, "error", "x".repeat(max_allowance - 6) + "ERROR\nnext\n")
@@ -141,6 +179,8 @@ fn main() {
   check_long_build(api)
 
   try_longest_line(api)
+  try_long_bar(api)
+  try_most_long_lines(api)
   try_longest_error(api)
   try_most_gaps(api)
   try_most_lines(api)

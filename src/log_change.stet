@@ -7,13 +7,15 @@ import ./state { Pages, State }
 pub type LogChange {
   before: JobLog,
   after: JobLog,
-  ending: Fragment?,           // The first fragment that's still stored and isn't pinned.
-  losses: List<Loss> = [],     // Latest first.
-  kept_growth: Int = 0,        // How many more bytes the pages hold,
-  pinned_growth: Int = 0,      // and how many more are pinned.
-  last_line_growth: Int = 0,   // How many they've gained of the last line, if it isn't pinned.
-  last_dropped_line: Int = 0,  // The latest line that lost stored bytes and isn't in `losses`,
-  last_dropped_size: Int = 0,  // and how many it lost.
+  ending: Fragment?,              // The first fragment that's still stored and isn't pinned.
+  losses: List<Loss> = [],        // Latest first.
+  kept_growth: Int = 0,           // How many more bytes the pages hold,
+  pinned_growth: Int = 0,         // and how many more are pinned.
+  new_bytes_kept: Int = 0,        // How many of the appended bytes they hold,
+  last_line_growth: Int = 0,      // and how many of those are in the last line, if it isn't pinned.
+  drops_open_line: Bool = false,  // Whether the line that was unfinished lost stored bytes.
+  last_dropped_line: Int = 0,     // The latest other line that did,
+  last_dropped_size: Int = 0,     // and how many it lost.
 }
 
 // A run of lines that the change appended to, and didn't keep. Their new bytes were never in a row,
@@ -42,17 +44,21 @@ pub fn between(before: State, after: State) -> List<LogChange> {
     true
   })
 
+  for id, edit change in changes {
+    if edit change is some(it) and it.new_bytes_kept < it.after.size - it.before.size {
+      it.losses = find_losses(it.before, it.after, after.pages, id)
+    }
+  }
+
   changes.filter_map((_, change) => change)
 }
 
 fn start(before: State, after: State, id: Str) -> LogChange? {
   log = try after.logs.get(id)
-  was = before.logs.get(id) else JobLog(log.runner, log.policy)
   LogChange {
-    before: was,
+    before: before.logs.get(id) else JobLog(log.runner, log.policy),
     after: log,
     ending: first_unpinned(after, id),
-    losses: if log.size > was.size { find_losses(was, log, after.pages, id) } else { [] },
   }
 }
 
@@ -100,9 +106,11 @@ fn LogChange.add_page(edit self, earlier: Page, later: Page) {
   for fragment in earlier.fragments {
     @kept_growth -= fragment.bytes.size
     if fragment.is_pinned { @pinned_growth -= fragment.bytes.size }
-    if fragment.line >= @last_dropped_line
-        and later.fragment_at(fragment.offset) is none
-        and @losses.last()?.first_line != fragment.line {
+    if later.fragment_at(fragment.offset) is not none { continue }
+
+    if fragment.line == @open_line() {
+      @drops_open_line = true
+    } else if fragment.line >= @last_dropped_line {
       if fragment.line > @last_dropped_line { @last_dropped_size = 0 }
       @last_dropped_line = fragment.line
       @last_dropped_size += fragment.bytes.size
@@ -110,14 +118,19 @@ fn LogChange.add_page(edit self, earlier: Page, later: Page) {
   }
 
   for fragment in later.fragments {
+    new_bytes = max(fragment.end() - max(fragment.offset, @before.size), 0)
     @kept_growth += fragment.bytes.size
+    @new_bytes_kept += new_bytes
     if fragment.is_pinned {
       @pinned_growth += fragment.bytes.size
     } else if fragment.line == @after.line_count() {
-      @last_line_growth += max(fragment.end() - max(fragment.offset, @before.size), 0)
+      @last_line_growth += new_bytes
     }
   }
 }
+
+// The line that any appended bytes began in.
+fn LogChange.open_line(self) -> Int { @before.complete_lines() + 1 }
 
 // Whether the log's counts moved with its pages. A deleted log no longer counts what's pinned.
 pub fn LogChange.is_counted(self) -> Bool {
@@ -131,6 +144,7 @@ pub fn LogChange.is_counted(self) -> Bool {
 pub fn LogChange.drops_oldest_first(self) -> Bool {
   @after.status is :deleted
     or (@is_before_ending(@last_dropped_line)
+      and (not @drops_open_line or @losses.last()?.first_line == @open_line())
       and @losses.all(loss => @is_before_ending(loss.first_line) or @may_be_too_long(loss)))
 }
 

@@ -1,4 +1,5 @@
 // These tests run the real server on a simulated network, disk and clock.
+import codec
 import error
 import json
 import tasks
@@ -91,6 +92,31 @@ test "a piece that contradicts the log or leaves a hole is refused, with the siz
     expect append(Int.max_value(), "x").status() == 400
     expect client("ann").post("/logs/job/bytes", "x", :text).status() == 400
     expect append(6, "").int_at("size") == 6
+  })
+}
+
+fn append_encoded(encoding: Str, offset: Int, piece: [u8]) -> Reply {
+  client("ann")
+    .with_header("content-encoding", encoding)
+    .call_with_bytes("POST", "/logs/job/bytes?offset={offset}", piece)
+}
+
+fn gzipped_hello() -> List<u8> {
+  codec.from_hex("1f8b0800000000000203cb48cdc9c9e7020020303a3606000000") else panic("it's hex")
+}
+
+test "a compressed piece is refused, so that the plain one can follow" with scenarios {
+  with_server(() => {
+    _ = create()
+    refused = append_encoded("gzip", 0, gzipped_hello())
+    expect refused.status() == 415 and refused.text_at("error") == "bad_type"
+    expect append_encoded("br", 0, "hello\n").status() == 415
+    expect append(0, "").int_at("size") == 0
+
+    expect append_encoded("Identity", 0, "hello\n").int_at("size") == 6
+
+    // Only the header counts, and not what the bytes look like.
+    expect append(6, gzipped_hello()).int_at("size") == 32
   })
 }
 

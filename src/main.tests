@@ -120,6 +120,42 @@ test "a compressed piece is refused, so that the plain one can follow" with scen
   })
 }
 
+// The first four name no coding, and the rest name at least one.
+const encodings: List<Text> = [
+  "identity", "IDENTITY", "identity, Identity", "", "gzip", "GZip", "x-gzip", "br", "zstd",
+  "deflate", "unheard-of", "identity2", "identity, gzip", "gzip,identity", "identity;q=1",
+]
+
+test "whatever a piece's offset, it's taken just if it names no coding, as with a compressed finish"
+    with scenarios {
+  with_server(() => {
+    _ = create()
+    _ = append(0, "a\n")
+    for at, encoding in encodings {
+      is_plain = at < 4
+      runner = client("ann").with_header("content-encoding", encoding)
+      finished = runner.with_header("content-type", "application/json")
+        .call_with_bytes("POST", "/logs/job/finish", gzipped_hello())
+      expect finished.status() == if is_plain { 400 } else { 415 }
+
+      // These are a repeat, a contradiction, a piece that's ahead, and new bytes.
+      before = lines()
+      size = before.int_at("size")
+      for (offset, piece, status) in [
+        (0, "a", 200),
+        (0, "b", 409),
+        (size + 1, "c", 409),
+        (size, "d\n", 200),
+      ] {
+        reply = append_encoded(encoding, offset, piece)
+        expect if is_plain { reply.status() == status } else { reply.body == finished.body }
+      }
+
+      expect (lines().body == before.body) == not is_plain
+    }
+  })
+}
+
 test "only its runner appends to a log" with scenarios {
   with_server(() => {
     expect append(0, "x").status() == 404

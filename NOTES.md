@@ -6,13 +6,12 @@
 - **What about a resent piece whose bytes were trimmed?** They can't be compared, so that part of it is taken as a repeat, and changes nothing.
 - **Who may read and write?** The spec doesn't say, and logs often hold secrets. Here every call needs a token from the operator. Any token reads every log, and only the runner that created a log changes it. Runners are trusted, so there's no quota on the number of logs. Nothing expires either, and nobody else can delete a retired runner's logs.
 - **How soon must deleted bytes leave the disk?** Here a deleted or trimmed line is unreadable at once, but may stay in the store's files, and so get into a backup, for up to a day. If logs are deleted because they leaked a secret, a delete could erase them, at the cost of rewriting the store.
-- **May a runner compress its pieces?** Here `content-encoding` is ignored, so a gzipped piece gets 200, and its compressed bytes become the log's for good. The alternatives are to refuse it with 415, or to unpack it.
 - **Should a follower get just the new part of an unfinished line?** Here it gets the whole line each time, so a progress bar of 2 MiB costs each follower that much for every update.
 
 ## What must always hold
 1. A line that I can read has the number and the bytes that it had in my job's output.
 2. A piece that I send again is never appended twice, and a piece that was acknowledged is never lost.
-3. A piece that contradicts retained bytes is refused, and changes nothing.
+3. A piece that contradicts retained bytes, or is sent with a content coding, is refused. A piece that's refused changes nothing.
 4. A log never keeps more than its allowance, and loses nothing until it outgrows it.
 5. Trimming keeps the opening and the ending, drops the oldest of the other lines first and only for want of room, and never lets a later error push out an earlier one. Only a line that's too long to keep goes out of turn, and nothing that was dropped comes back.
 6. A line that's too long to keep never costs me the lines just before it: those that were still kept, and that fit in half of `ending_bytes`, are there after it's dropped.
@@ -27,6 +26,7 @@
 - A marker matches its exact bytes, anywhere in a line. With no markers, nothing is an error.
 - Creating a log again gets 200 if the policy is the same, and otherwise 409 `other_policy`.
 - Another runner's log gets 403 `not_yours`.
+- A piece's `Content-Encoding` is read as a finish's is: an empty one, or a list of just `identity`, names no coding. The 415 comes before the log is looked up.
 - Asking for a line that was dropped returns the whole of its gap, which may start at lines that the reader has already seen. A gap that ends in an unfinished line is sent again as it grows.
 - Asking for a line past the end returns no entries, and isn't an error.
 - A line is always served whole, even if it's over the 1 MiB at which a reply stops.

@@ -43,6 +43,7 @@ fn create(runner: Runner, request: Request, id: LogId, wanted: Wanted) -> Respon
 data At is http.Query { offset: Size }
 
 fn append(runner: Runner, request: Request, id: LogId, at: At, piece: http.Body) -> Response {
+  check_not_encoded(request)
   database.write(request, runner.caller, (state, tx) => {
     var log = own_log(state, tx, id)
     appending.append(edit log, edit state.pages, id, at.offset, piece.bytes) catch Refusal(why) {
@@ -52,6 +53,17 @@ fn append(runner: Runner, request: Request, id: LogId, at: At, piece: http.Body)
     state.logs.put(id, log)
     http.json_of(200, summary(id, log))
   })
+}
+
+// The library refuses an encoded body that it can't parse, but hands over raw bytes as they came.
+fn check_not_encoded(request: Request) {
+  codings = request.header_bytes("content-encoding") else return
+  for listed in codings.split(',') {
+    coding = listed.trim()
+    if not coding.is_empty() and not coding.equals_no_case_ascii("identity") {
+      fail error.new(415, "the body has to be sent with no content-encoding", code: "bad_type")
+    }
+  }
 }
 
 data Finish is Json { size: Size }

@@ -1,12 +1,7 @@
 # Notes
 
 ## Open questions about the spec
-- **How is an error marked?** The spec doesn't say. Here a line is an error if it contains one of the log's markers, which its runner chooses. There's no call to mark a line afterward, since by then the line may be gone.
-- **Is a passage all or nothing?** Here it isn't. A passage that runs out of room is cut short, because otherwise one huge line next to the first error would cost the reader that error.
-- **What about a resent piece whose bytes were trimmed?** They can't be compared, so that part of it is taken as a repeat, and changes nothing.
-- **Who may read and write?** The spec doesn't say, and logs often hold secrets. Here every call needs a token from the operator. Any token reads every log, and only the runner that created a log changes it. Runners are trusted, so there's no quota on the number of logs. Nothing expires either, and nobody else can delete a retired runner's logs.
-- **How soon must deleted bytes leave the disk?** Here a deleted or trimmed line is unreadable at once, but may stay in the store's files, and so get into a backup, for up to a day. If logs are deleted because they leaked a secret, a delete could erase them, at the cost of rewriting the store.
-- **Should a follower get just the new part of an unfinished line?** Here it gets the whole line each time, so a progress bar of 2 MiB costs each follower that much for every update.
+None.
 
 ## What must always hold
 1. A line that I can read has the number and the bytes that it had in my job's output.
@@ -23,7 +18,10 @@
 ## Other rules
 - Only `\n` ends a line. A `\r` is an ordinary byte, so a progress bar is one long line.
 - A log that an earlier version stored keeps what it has, and follows today's rule for long lines from its next piece.
-- A marker matches its exact bytes, anywhere in a line. With no markers, nothing is an error.
+- Only a log's markers make a line an error, and there's no call to mark one afterward. A marker matches its exact bytes, anywhere in a line. With no markers, nothing is an error.
+- A passage isn't all or nothing. One that runs out of room is cut short.
+- Resent bytes that were trimmed can't be compared, so they count as a repeat, and change nothing.
+- A follower gets the whole of an unfinished line each time that it grows.
 - Creating a log again gets 200 if the policy is the same, and otherwise 409 `other_policy`.
 - Another runner's log gets 403 `not_yours`.
 - A piece's `Content-Encoding` is read as a finish's is: an empty one, or a list of just `identity`, names no coding. The 415 comes before the log is looked up.
@@ -31,7 +29,8 @@
 - Asking for a line past the end returns no entries, and isn't an error.
 - A line is always served whole, even if it's over the 1 MiB at which a reply stops.
 - The allowance counts a log's own bytes, and not what's stored about each line.
-- A log stays until its runner deletes it. A delete that's cut short leaves the log unreadable, and has to be repeated to free all of its space.
+- There's no quota on a runner's logs, and nothing expires. A log stays until its runner deletes it, and nobody else can, even if that runner has retired.
+- A delete that's cut short leaves the log unreadable, and has to be repeated to free all of its space.
 - When the disk is full, logs can still be read and deleted. Other writes get 507 until deletes have freed enough.
 - The `idempotency-key` header is ignored, since offsets do its job.
 - One token's name can have 1,000 followers waiting at once. More get 429.

@@ -14,11 +14,17 @@ None.
 8. Every line that's missing is in a gap that says what was there.
 9. Nobody reads a log without a token, and nobody but its runner changes it.
 10. A log's policy never changes, a finished log never grows or reopens, and a deleted one never returns.
+11. A search hides nothing: if I page through a finished log, every line of my job's output that meets my search comes back just once, as a match or inside a gap. No other line is called a match.
+12. A line that I said to ignore never starts a passage or counts as an error, however it was cut into pieces.
+13. A log that uses neither `ignore_markers` nor `context_after` keeps just what it did before there were such fields.
 
 ## Other rules
 - Only `\n` ends a line. A `\r` is an ordinary byte, so a progress bar is one long line.
 - A log that an earlier version stored keeps what it has, and follows today's rule for long lines from its next piece.
 - Only a log's markers make a line an error, and there's no call to mark one afterward. A marker matches its exact bytes, anywhere in a line. With no markers, nothing is an error.
+- An unfinished line is judged by its bytes so far, so an ignore marker that comes later makes it stop being an error, even after it's dropped. So `error_lines` can fall by one.
+- An ignored line is an ordinary one, and may be kept in another line's passage.
+- A log that was stored without `ignore_markers` and `context_after` has their defaults, in replies and for `other_policy`.
 - A passage isn't all or nothing. One that runs out of room is cut short.
 - Resent bytes that were trimmed can't be compared, so they count as a repeat, and change nothing.
 - A follower gets the whole of an unfinished line each time that it grows.
@@ -27,6 +33,8 @@ None.
 - A piece's `Content-Encoding` is read as a finish's is: an empty one, or a list of just `identity`, names no coding. The 415 comes before the log is looked up.
 - Asking for a line that was dropped returns the whole of its gap, which may start at lines that the reader has already seen. A gap that ends in an unfinished line is sent again as it grows.
 - Asking for a line past the end returns no entries, and isn't an error.
+- A search from a line that was dropped judges the whole of its gap, including the lines before `from`.
+- A search's query is checked before its log is looked up, so a bad one gets 400 even for an unknown log.
 - A line is always served whole, even if it's over the 1 MiB at which a reply stops.
 - The allowance counts a log's own bytes, and not what's stored about each line.
 - There's no quota on a runner's logs, and nothing expires. A log stays until its runner deletes it, and nobody else can, even if that runner has retired.

@@ -3,7 +3,7 @@ import random
 import server/saved_state
 import ./job_log { Growth }
 import ./model { Rules }
-import ./policy { Policy }
+import ./policy { Wanted }
 import ./reading { Entry, Gap, Limits, Line }
 import ./replies
 import ./state { State }
@@ -64,14 +64,17 @@ fn Job.complete_lines(self) -> Int {
 type Trial { jobs: List<Job> = [], state: State = State {} }
 
 fn Trial.start(edit self, id: Str, rules: Rules, page_size: Int) {
-  policy = Policy {
+  wanted = Wanted {
     allowance: rules.allowance,
     opening_bytes: rules.opening,
     ending_bytes: rules.ending,
     error_markers: rules.markers.map(marker => marker),
+    ignore_markers: rules.ignored.map(marker => marker),
     context_lines: rules.context,
+    context_after: rules.context_after.map(lines => lines),
   }
 
+  policy = wanted.to_policy() catch e { panic("{e}") }
   @state.logs.insert(id, JobLog("ann", policy, page_size))
   @jobs.push(Job { id, rules })
 }
@@ -142,12 +145,17 @@ fn Trial.check(self, job: Job) {
 // Markers may overlap, and "glo" is only in lines that are long.
 const marker_sets: List<List<Text>> = [["E!"], ["E!", "!E"], ["glo", "E!", "EE"], ["!", "E"], []]
 
+// These may come long before or after an error marker, overlap one, or be one.
+const ignored_sets: List<List<Text>> = [[], [], ["glo"], ["!E", "ng"], ["E!"]]
+
 fn any_rules(edit rng: random.Rng) -> Rules {
   allowance = 1 + rng.below(80)
   opening = rng.below(allowance / 2 + 1)
   ending = rng.below(allowance - opening + 1)
   markers = marker_sets[rng.below(marker_sets.size)]
-  Rules { allowance, opening, ending, context: rng.below(4), markers }
+  ignored = ignored_sets[rng.below(ignored_sets.size)]
+  context_after = if rng.below(2) == 0 { none } else { some(rng.below(7)) }
+  Rules { allowance, opening, ending, context: rng.below(4), context_after, markers, ignored }
 }
 
 // Mostly short lines, with some errors, some halves of a marker and some lines that are very long.
@@ -304,6 +312,24 @@ test "a line that's dropped leaves the kept lines before it that fit in half of 
     for at, entry in earlier {
       if 2 * line_bytes(earlier[at..]) <= job.rules.ending { expect later.has(entry) }
     }
+  }
+}
+
+// Nor does this. Each line that has the marker "E!" has an ignore marker too.
+test "a log whose errors are all ignored is served like one that has no markers" (seed: u64) {
+  var rng = random.new(seed), trial = Trial {}
+  rules = any_rules(edit rng)
+  ignored: List<Text> = [["E", "!", "E!"][rng.below(3)]]
+  trial.start("noisy", Rules { ..rules, markers: ["E!"], ignored }, page_size: 1 + rng.below(24))
+  trial.start("plain", Rules { ..rules, markers: [], ignored: [] }, page_size: 8)
+
+  var output = List<u8>()
+  for piece in any_output(edit rng).chunks(1 + rng.below(9)) {
+    for id in ["noisy", "plain"] { trial.send(id, output.size, piece) }
+    output.extend(piece)
+    expect trial.log("noisy").error_count() == 0
+    expect trial.served(Job { id: "noisy", rules, output })
+      == trial.served(Job { id: "plain", rules, output })
   }
 }
 

@@ -51,7 +51,7 @@ pub fn JobLog.line_count(self) -> Int {
 }
 
 pub fn JobLog.error_count(self) -> Int {
-  @ended_errors + if @marker_search.is_found { 1 } else { 0 }
+  @ended_errors + if @marker_search.is_error() { 1 } else { 0 }
 }
 
 pub fn JobLog.pinned_bytes(self) -> Size { @pins.bytes }
@@ -194,13 +194,13 @@ spec fn is_in_one_page(fragment: Fragment, page_size: PageSize) -> Bool {
 }
 
 fn JobLog.add_part(edit self, part: [u8]) -> Fragment {
-  @marker_search.add(@policy.error_markers, part)
+  @marker_search.add(@policy.error_markers, @policy.ignore_markers, part)
   fragment = Fragment {
     offset: @size,
     line: @ended_lines + 1,
     bytes: part,
     errors_before: @ended_errors,
-    is_error: @marker_search.is_found,
+    is_error: @marker_search.is_error(),
   }
 
   @size += part.size
@@ -219,7 +219,7 @@ fn JobLog.long_open_line(self) -> LongLine? {
 
 // Returns how many bytes at the end of the log to pin.
 fn JobLog.end_line(edit self) -> Size {
-  pinned = @pins.add_line(@policy, @open_line_size, @marker_search.is_found)
+  pinned = @pins.add_line(@policy, @open_line_size, @marker_search.is_error())
   @ended_lines += 1
   @ended_errors = @error_count()
   @open_line_size = 0

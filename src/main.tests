@@ -604,6 +604,87 @@ test "an error that's too long to keep leaves its room to later ones" with scena
   })
 }
 
+test "ignore_markers and context_after are checked and shown, and are part of the policy"
+    with scenarios {
+  with_server(() => {
+    too_many = json.object().put("ignore_markers", List.filled_by(17, at => "m{at}")).finish()
+    for policy in [`{"context_after":201}`, `{"context_after":-1}`, `{"ignore_markers":[""]}`] {
+      expect create(policy).status() == 400
+    }
+
+    expect create(too_many).status() == 400
+    expect create(`{"context_lines":2}`).status() == 201
+    expect_defaults_for_two_lines()
+  })
+}
+
+fn expect_defaults_for_two_lines() {
+  shown = client("eve").get("/logs/job")
+  expect shown.int_at("policy.context_after") == 2
+    and shown.json_at("policy.ignore_markers") == "[]"
+  expect create(`{"context_lines":2}`).status() == 200
+  expect create(`{"context_lines":2,"context_after":2}`).status() == 200
+  for field in [`"context_after":5`, `"ignore_markers":["a"]`] {
+    refused = create("\{\"context_lines\":2,{field}}")
+    expect refused.status() == 409 and refused.text_at("error") == "other_policy"
+  }
+}
+
+const retry_policy = """
+  \{"allowance":60,"opening_bytes":4,"ending_bytes":16,
+  "context_lines":1,"context_after":3,"ignore_markers":["retry"]}
+  """
+
+// Forty lines, of which 10, 20 and 28 are errors.
+fn retry_output() -> Text {
+  "{short_lines(1, 4)}ERROR retry\n{short_lines(6, 9)}ERROR a\n{short_lines(11, 19)}ERROR b\n"
+    + "{short_lines(21, 27)}ERROR c\n{short_lines(29, 38)}error\n040\n"
+}
+
+test "an ignored line gets no passage, and an error gets context_after lines after it"
+    with scenarios {
+  piece_size = piece_sizes()
+  with_server(() => {
+    _ = create(retry_policy)
+    expect send(retry_output(), piece_size) == 58
+    summary = append(0, "")
+    expect summary.int_at("size") == 182 and summary.int_at("error_lines") == 3
+
+    read = lines()
+    expect listing(read).replace("\n", " ")
+      == "1:001 [2-8]9:009 10:ERROR a 11:011 12:012 13:013 [14-18]19:019 20:ERROR b 21:021 "
+        + "[22-37]38:038 39:error 40:040 "
+    expect [1, 7, 11].map(at => read.int_at("entries.{at}.error_lines")) == [0, 0, 1]
+  })
+}
+
+test "an unfinished line stops being an error when an ignore marker comes, even after a restart"
+    with scenarios {
+  with_server(() => {
+    _ = create(retry_policy)
+    expect append(0, "001\nERROR re").int_at("error_lines") == 1
+    expect lines().json_at("entries.1.is_error") == "true"
+
+    kill()
+    start([])
+    expect append(12, "try").int_at("error_lines") == 0
+    expect lines().json_at("entries.1.is_error") == "false"
+  })
+}
+
+test "a line that was dropped is ignored too, whichever of its markers came first" with scenarios {
+  piece_size = piece_sizes()
+  with_server(() => {
+    _ = create(retry_policy)
+    _ = send("ERROR{bar(100)}", piece_size)
+    expect listing(lines()) == "[1-1]" and lines().int_at("entries.0.error_lines") == 1
+
+    _ = send("retry\nretry{bar(100)}ERROR\n", piece_size)
+    expect listing(lines()) == "[1-2]" and lines().int_at("entries.0.error_lines") == 0
+    expect append(0, "").int_at("error_lines") == 0
+  })
+}
+
 test "a deleted log is gone for good, and its neighbor is untouched" with scenarios {
   with_server(() => {
     ann = client("ann")

@@ -1,5 +1,5 @@
-// Finding an error marker in a line that arrives in parts. The line's start may have been trimmed
-// by the time its end comes, so the search keeps the few bytes that it needs.
+// Finding the markers in a line that arrives in parts. The line's start may have been trimmed by
+// the time its end comes, so the search keeps the few bytes that it needs.
 import server/store
 
 const max_marker_bytes = 64
@@ -10,7 +10,8 @@ pub type Marker = Text
 pub type Markers = List<Marker> where it.size <= 16, "can't have more than 16 markers"
 
 pub type Search {
-  pub readonly is_found: Bool = false,
+  is_found: Bool = false,     // Whether the line has an error marker,
+  is_ignored: Bool = false,   // and whether it has an ignore marker.
   last_bytes: List<u8> = [],  // A marker that ends in the next part may start in these.
 }
 
@@ -18,10 +19,14 @@ pub Search is store.Row
 
 pub fn Search.new() -> Search { Search {} }
 
-pub fn Search.add(edit self, markers: [Marker], part: [u8]) {
-  if @is_found { return }
+// Whether the line is an error, going by its bytes so far.
+pub fn Search.is_error(self) -> Bool { @is_found and not @is_ignored }
+
+pub fn Search.add(edit self, error_markers: [Marker], ignore_markers: [Marker], part: [u8]) {
+  if @is_ignored or (@is_found and ignore_markers.is_empty()) { return }
 
   window = concat([@last_bytes, part])
-  @is_found = markers.any(marker => window.contains(marker))
+  @is_found = @is_found or error_markers.any(marker => window.contains(marker))
+  @is_ignored = ignore_markers.any(marker => window.contains(marker))
   @last_bytes = copy window.last_items(max_marker_bytes - 1)
 }

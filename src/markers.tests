@@ -3,19 +3,31 @@ test "the longest marker is found wherever its line is cut" {
   line = "before {marker} after\n".bytes
   cut = each(0..line.size)
   var search = Search()
-  search.add(["other", marker], line[..cut])
-  expect search.is_found == (cut >= 7 + 64)
+  search.add(["other", marker], [], line[..cut])
+  expect search.is_error() == (cut >= 7 + 64)
 
-  search.add(["other", marker], line[cut..])
-  expect search.is_found
+  search.add(["other", marker], [], line[cut..])
+  expect search.is_error()
 }
 
 test "a search by parts agrees with a search of the whole line" (parts: List<List<Bool>>) {
   var search = Search(), line = List<u8>()
   for part in parts {
     bytes: List<u8> = part.map(is_a => if is_a { u8('a') } else { u8('b') })
-    search.add(["abba", "bbb"], bytes)
+    search.add(["abba", "bbb"], [], bytes)
     line.extend(bytes)
-    expect search.is_found == (line.contains("abba") or line.contains("bbb"))
+    expect search.is_error() == (line.contains("abba") or line.contains("bbb"))
   }
+}
+
+test "the longest ignore marker is found wherever its line is cut, on either side of the error" {
+  marker = "<" + "=".repeat(62) + ">"
+  line = each("ERROR {marker} after\n", "first {marker} ERROR\n")
+  cut = each(0..line.size)
+  var search = Search()
+  search.add(["ERROR"], ["other", marker], line.bytes[..cut])
+  expect search.is_error() == (line.starts_with("ERROR") and 5 <= cut < 6 + 64)
+
+  search.add(["ERROR"], ["other", marker], line.bytes[cut..])
+  expect not search.is_error()
 }

@@ -1,9 +1,20 @@
 // A slow, plain version of trimming, written from README.md's words. It looks at a whole log at
 // once, and shares no code with the service, which only ever sees the next piece.
 
-pub data Rules { allowance: Int, opening: Int, ending: Int, context: Int, markers: List<Text> }
+pub data Rules {
+  allowance: Int,
+  opening: Int,
+  ending: Int,
+  context: Int,
+  context_after: Int? = none,
+  markers: List<Text>,
+  ignored: List<Text> = [],
+}
 
-pub fn Rules.is_error(self, line: [u8]) -> Bool { @markers.any(marker => line.contains(marker)) }
+pub fn Rules.is_error(self, line: [u8]) -> Bool {
+  @markers.any(marker => line.contains(marker))
+    and not @ignored.any(marker => line.contains(marker))
+}
 
 pub fn split_lines(output: [u8]) -> List<List<u8>> {
   var lines = List<List<u8>>(), line = List<u8>()
@@ -62,7 +73,8 @@ fn chosen(lines: [List<u8>], rules: Rules) -> List<Bool> {
       if not keep_within(edit kept, lines, at, room) { break }
     }
 
-    for at in error + 1..min(error + 1 + rules.context, ended) {
+    after = rules.context_after else rules.context
+    for at in error + 1..min(error + 1 + after, ended) {
       if not keep_within(edit kept, lines, at, room) { break }
     }
   }

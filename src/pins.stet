@@ -54,7 +54,7 @@ pub fn Pins.add_line(edit self, policy: Policy, size: Size, is_error: Bool) -> S
 
   pinned = size + if is_error { last_lines_within(@lead_up, room - size) } else { 0 }
   @bytes += pinned
-  @lines_owed = if is_error { policy.context_lines } else { max(@lines_owed - 1, 0) }
+  @lines_owed = if is_error { policy.context_after } else { max(@lines_owed - 1, 0) }
   @lead_up.clear()
   pinned
 }

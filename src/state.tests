@@ -78,6 +78,8 @@ test "a log's policy and page size never change" {
     rebuilt(Wanted { allowance: 12, ending_bytes: 4 }),
     rebuilt(Wanted { allowance: 12, error_markers: [] }),
     rebuilt(Wanted { allowance: 12, context_lines: 0 }),
+    rebuilt(Wanted { allowance: 12, ignore_markers: ["retry"] }),
+    rebuilt(Wanted { allowance: 12, context_after: 0 }),
     rebuilt(page_size: 4096),
   ] {
     expect broken_by(make_edit: (log, _) => log = other).contains("policy")

@@ -12,9 +12,16 @@ import server/store
 
 fn token_of(name: Str) -> Text { "{name}-0123456789abcdef" }
 
-fn with_server(scene: fn()) {
+fn with_server(scene: fn()) { with_server_on([], scene) }
+
+fn with_server_on(files: [(Str, [u8])], scene: fn()) {
   runners = "RUNNER_TOKENS=ann:{token_of("ann")},bo:{token_of("bo")}"
-  scenarios.run(main, settings: [runners, "READER_TOKENS=eve:{token_of("eve")}"], scene)
+  scenarios.run(
+    main,
+    settings: [runners, "READER_TOKENS=eve:{token_of("eve")}"],
+    files: files,
+    scene,
+  )
 }
 
 // Ann and Bo are runners, and Eve is a reader.
@@ -628,6 +635,33 @@ fn expect_defaults_for_two_lines() {
     refused = create("\{\"context_lines\":2,{field}}")
     expect refused.status() == 409 and refused.text_at("error") == "other_policy"
   }
+}
+
+// The last version without those fields wrote these files. They have one log, which was created
+// with `{"context_lines":2}` and sent "one\nERROR tw".
+const old_spare_journal: [u8] = embed "first_layout/state.0"
+const old_journal: [u8] = embed "first_layout/state.1"
+const old_journal_end: [u8] = embed "first_layout/state.end"
+
+test "a log that an earlier version stored gets the defaults, and keeps its unfinished error"
+    with scenarios {
+  files: List<(Str, [u8])> = [
+    ("data/state.0", old_spare_journal),
+    ("data/state.1", old_journal),
+    ("data/state.end", old_journal_end),
+  ]
+
+  with_server_on(files, () => {
+    expect_defaults_for_two_lines()
+    expect append(12, "o\nthree\n").int_at("error_lines") == 1
+
+    kill()
+    start([])
+    expect_defaults_for_two_lines()
+    read = lines()
+    expect listing(read) == "1:one\n2:ERROR two\n3:three\n"
+    expect [0, 1, 2].map(at => read.json_at("entries.{at}.is_error")) == ["false", "true", "false"]
+  })
 }
 
 const retry_policy = """

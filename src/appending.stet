@@ -25,6 +25,11 @@ pub fn append(edit log: JobLog, edit pages: Pages, id: Str, offset: Size, piece:
 
   claim leaves_other_logs(pages, old pages, id)
 
+  // Trimming frees enough of the bytes that are really kept.
+  claim if old log.kept_bytes <= log.policy.allowance or log.size > old log.size {
+    log.kept_bytes <= log.policy.allowance
+  }
+
   // A piece is refused for these reasons, and for no other.
   claim fails
     == (offset > old log.size
@@ -72,6 +77,7 @@ pub fn append(edit log: JobLog, edit pages: Pages, id: Str, offset: Size, piece:
   placing.add_fragments(log, edit pages, id, growth.fragments)
   drops = trimming.choose_drops(log, pages, id, growth)
   trimming.trim(edit log, edit pages, id, drops, edit loose_ends)
+  trimming.check_freed(log, drops)
   trimming.check_loose_ends(loose_ends, log, pages, id)
 
   prove every output: List<u8> {

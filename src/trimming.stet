@@ -157,6 +157,16 @@ pub fn trim(edit log: JobLog, edit pages: Pages, id: Str, drops: Drops, edit end
   }
 }
 
+// A proof can't tell that the index led to each page just once. So this checks that `trim` freed
+// the very bytes that `choose_drops` counted on, and the proof shows that those are enough.
+pub fn check_freed(log: JobLog, drops: Drops) {
+  claim if drops.fits_until >= log.size { log.kept_bytes <= log.policy.allowance }
+
+  if log.policy.allowance - log.kept_bytes != drops.fits_until - log.size {
+    panic("the dropped lines had the sizes that were found")
+  }
+}
+
 // Whether `pages` keeps all that `earlier` did, apart from the lines that were chosen to go.
 pub spec fn loses_only(drops: Drops, pages: Pages, earlier: Pages, id: Str, output: [u8]) -> Bool {
   every at: Int {

@@ -6,6 +6,7 @@ import ./model { Rules }
 import ./policy { Wanted }
 import ./reading { Entry, Gap, Limits, Line }
 import ./replies
+import ./searching { Finding, Query }
 import ./state { State }
 
 // What a job has done so far. The tests work out from this alone what its log should serve.
@@ -41,13 +42,6 @@ fn Job.expected(self) -> List<Entry> {
   }
 
   entries
-}
-
-fn last_line(entry: Entry) -> Int {
-  match entry {
-    :line(line) => line.number
-    :gap(gap) => gap.last_line
-  }
 }
 
 fn line_bytes(entries: [Entry]) -> Int {
@@ -118,7 +112,7 @@ fn Trial.served(
 
     entries.extend(excerpt.entries)
     last = excerpt.entries.last() else return entries
-    if last_line(last) == log.line_count() {
+    if last.last_line() == log.line_count() {
       expect excerpt.next == job.complete_lines() + 1
       return entries
     }
@@ -222,7 +216,7 @@ test "reading from any line, in excerpts of any size, skips and repeats nothing"
   expected = job.expected()
   for from in 1..job.line_count() + 2 {
     limits = Limits { entries: 1 + rng.below(4), bytes: 1 + rng.below(12) }
-    expect trial.served(job, from, limits) == expected.filter(entry => last_line(entry) >= from)
+    expect trial.served(job, from, limits) == expected.filter(entry => entry.last_line() >= from)
   }
 }
 
@@ -360,5 +354,107 @@ test "a long line that was stored by the old rule stays while it fits, and pushe
   trial.send("job", output.size, piece)
 
   served = trial.served(Job { id: "job", rules, output: concat([output, piece]) })
-  expect served.filter(entry => entry is :line(_)).map(it => "{last_line(it)}").join(" ") == kept
+  expect served.filter(entry => entry is :line(_)).map(it => "{it.last_line()}").join(" ") == kept
+}
+
+// Some of these differ from the output only in case, and "g" is in many places of one line.
+const phrases: List<Text> = ["E!", "e!", "!", "GLO", "g", "longlonglong"]
+
+fn any_query(edit rng: random.Rng) -> Query {
+  only_errors = rng.below(2) == 0
+  Query {
+    text: if only_errors and rng.below(2) == 0 { none } else { phrases[rng.below(phrases.size)] },
+    ignores_case: rng.below(2) == 0,
+    only_errors,
+  }
+}
+
+fn Job.meets(self, query: Query, line: [u8]) -> Bool {
+  if query.only_errors and not @rules.is_error(line) { return false }
+
+  text = query.text else return true
+  for start in 0..line.size {
+    part = line[start..].first_items(text.size)
+    if part == text.bytes or (query.ignores_case and part.equals_no_case_ascii(text)) {
+      return true
+    }
+  }
+
+  false
+}
+
+// All that a search should give, from line 1 and with no limit.
+fn Job.expected_findings(self, query: Query) -> List<Finding> {
+  var findings = List<Finding>()
+  for entry in @expected() {
+    is_match = entry is :line(line) and @meets(query, line.bytes)
+    may_hide = entry is :gap(gap) and not (query.only_errors and gap.error_lines == 0)
+    if is_match or may_hide { findings.push(Finding { entry, is_match }) }
+  }
+
+  findings
+}
+
+// Pages from a line to the end, with any limits, and checks where each reply stops.
+fn Trial.found(self, edit rng: random.Rng, job: Job, query: Query, from: Int) -> List<Finding> {
+  log = @log(job.id)
+  kept = @served(job).filter(entry => entry is :line(_)).map(entry => entry.first_line())
+  var findings = List<Finding>(), next = from
+  loop {
+    limits = Limits { entries: 1 + rng.below(6), bytes: 1 + rng.below(30) }
+    max_lines = 1 + rng.below(12)
+    first_batch = 1 + rng.below(4)
+    reply = searching.search(log, @state.pages, job.id, query, next, limits, max_lines, first_batch)
+    entries = reply.findings.map(finding => finding.entry)
+    expect entries.size <= limits.entries
+    expect line_bytes(entries[..max(entries.size - 1, 0)]) < limits.bytes
+
+    findings.extend(reply.findings)
+    if not reply.has_more {
+      expect reply.next == if from > job.line_count() { from } else { job.complete_lines() + 1 }
+      return findings
+    }
+
+    expect next < reply.next <= job.line_count()
+    if entries.size == limits.entries or line_bytes(entries) >= limits.bytes {
+      expect entries.last()?.last_line() == reply.next - 1
+    } else {
+      expect kept.count(number => next <= number < reply.next) >= max_lines
+    }
+
+    next = reply.next
+  }
+}
+
+test "a search from any line, in replies of any size, finds what the model does" (seed: u64) {
+  var rng = random.new(seed)
+  trial = any_trial(edit rng, (_, _) => {})
+  for job in trial.jobs {
+    query = any_query(edit rng)
+    expected = job.expected_findings(query)
+    for from in 1..job.line_count() + 3 {
+      expect trial.found(edit rng, job, query, from)
+        == expected.filter(finding => finding.entry.last_line() >= from)
+    }
+  }
+}
+
+// This goes by the job's output alone, and not by what the model keeps or finds.
+test "each line that meets a search comes back once, as a match or in a gap, and no other matches" (
+  seed: u64,
+) {
+  var rng = random.new(seed)
+  trial = any_trial(edit rng, (_, _) => {})
+  for job in trial.jobs {
+    query = any_query(edit rng)
+    findings = trial.found(edit rng, job, query, 1)
+    for at, line in model.split_lines(job.output) {
+      covering = findings.filter(it => it.entry.first_line() <= at + 1 <= it.entry.last_line())
+      if job.meets(query, line) {
+        expect covering is [finding] and (finding.is_match or finding.entry is :gap(_))
+      } else {
+        expect covering.all(finding => not finding.is_match)
+      }
+    }
+  }
 }

@@ -277,13 +277,16 @@ test "a line that spans several pages is served whole" with scenarios {
 test "any token reads a log, and nobody else does" with scenarios {
   with_server(() => {
     _ = create()
-    for path in ["/logs/job", "/logs/job/lines", "/logs/job/follow?wait=0"] {
+    for path in [
+      "/logs/job", "/logs/job/lines", "/logs/job/follow?wait=0", "/logs/job/search?text=a",
+    ] {
       for name in ["ann", "bo", "eve"] { expect client(name).get(path).status() == 200 }
       expect anonymous().get(path).status() == 401
       expect client("stranger").get(path).status() == 401
     }
 
     expect client("eve").get("/logs/other/lines").status() == 404
+    expect client("eve").get("/logs/other/search?text=a").status() == 404
   })
 }
 
@@ -698,11 +701,15 @@ test "an unfinished line stops being an error when an ignore marker comes, even 
     _ = create(retry_policy)
     expect append(0, "001\nERROR re").int_at("error_lines") == 1
     expect lines().json_at("entries.1.is_error") == "true"
+    expect found("errors=true") == "2* end 2"
+    expect search("errors=true").json_at("entries.0.is_complete") == "false"
 
     kill()
     start([])
     expect append(12, "try").int_at("error_lines") == 0
     expect lines().json_at("entries.1.is_error") == "false"
+    expect found("errors=true") == "end 2" and found("text=retry") == "2* end 2"
+    expect search("text=retry").json_at("entries.0.is_error") == "false"
   })
 }
 
@@ -719,6 +726,95 @@ test "a line that was dropped is ignored too, whichever of its markers came firs
   })
 }
 
+fn search(query: Str) -> Reply { client("eve").get("/logs/job/search?{query}") }
+
+// The numbers of a search's lines, with a star for a match, and its gaps, in brackets. Then "more"
+// or "end", and its `next`.
+fn found(query: Str) -> Text {
+  reply = search(query)
+  var shown = ""
+  for at in 0..reply.int_at("entries.size") {
+    entry = "entries.{at}"
+    if reply.text_at("{entry}.type") == "gap" {
+      shown.add("[{reply.int_at("{entry}.first_line")}-{reply.int_at("{entry}.last_line")}] ")
+    } else {
+      star = if reply.json_at("{entry}.is_match") == "true" { "*" } else { "" }
+      shown.add("{reply.int_at("{entry}.number")}{star} ")
+    }
+  }
+
+  "{shown}{if reply.json_at("more") == "true" { "more" } else { "end" }} {reply.int_at("next")}"
+}
+
+fn with_retry_log(scene: fn()) {
+  with_server(() => {
+    _ = create(retry_policy)
+    _ = append(0, retry_output())
+    scene()
+  })
+}
+
+test "a search for errors gives those that are kept, and the gaps that have any" with scenarios {
+  with_retry_log(() => {
+    expect found("errors=true") == "10* 20* [22-37] end 41"
+    expect found("errors=true&from=30") == "[22-37] end 41"
+    expect found("errors=true&from=99") == "end 99"
+    expect search("errors=true&text=R%20b").body
+      == `{"entries":[{"type":"line","number":20,"offset":88,"text":"ERROR b\n","is_error":true,`
+        + `"is_complete":true,"is_match":true},{"type":"gap","first_line":22,"last_line":37,`
+        + `"offset":100,"size":68,"error_lines":1}],"more":false,"next":41,"size":182,`
+        + `"status":"growing"}`
+  })
+}
+
+test "a search for text gives the lines that have it, and every gap" with scenarios {
+  with_retry_log(() => {
+    expect found("text=error") == "[2-8] [14-18] [22-37] 39* end 41"
+    expect found("text=error&ignore_case=false&errors=false") == found("text=error")
+    expect found("text=error&ignore_case=true") == "[2-8] 10* [14-18] 20* [22-37] 39* end 41"
+    expect found("text=04&from=-2&limit=1") == "40* end 41"
+  })
+}
+
+test "a search goes by bytes, even across pages, and ignores the case of ASCII alone"
+    with scenarios {
+  with_server(() => {
+    _ = create()
+    _ = append(0, "{bar(8190)}café\nCAFÉ\na+b&c\nCAFé")
+    _ = append(append(0, "").int_at("size"), [0xff])
+    expect found("text=caf%C3%A9") == "1* end 4"
+    expect found("text=caf%C3%A9&ignore_case=true") == "1* 4* end 4"
+    expect found("text=a%2Bb%26c") == "3* end 4"
+    expect search("text=CAF&from=4").text_at("entries.0.base64") == "Q0FGw6n/"
+  })
+}
+
+test "a search that makes no sense is refused" with scenarios {
+  with_retry_log(() => {
+    for query in ["", "errors=false", "ignore_case=true", "text=", "text=a%0Ab"] {
+      refused = search(query)
+      expect refused.status() == 400 and refused.text_at("error") == "bad_request"
+    }
+
+    for text in ["", "a%0Ab", "%FF", bar(201), "%C3%A9".repeat(101)] {
+      expect search("errors=true&text={text}").text_at("error") == "bad_request"
+    }
+
+    for other in ["from=0", "limit=0", "limit=10001"] {
+      expect search("text=a&{other}").text_at("error") == "bad_request"
+    }
+
+    for flag in ["errors", "ignore_case"] {
+      for value in ["", "1", "0", "on", "yes", "TRUE"] {
+        expect search("text=a&{flag}={value}").text_at("error") == "bad_request"
+      }
+    }
+
+    expect search("text={bar(200)}").status() == 200
+    expect found("text=%20&errors=true") == "10* 20* [22-37] end 41"
+  })
+}
+
 test "a deleted log is gone for good, and its neighbor is untouched" with scenarios {
   with_server(() => {
     ann = client("ann")
@@ -731,6 +827,7 @@ test "a deleted log is gone for good, and its neighbor is untouched" with scenar
     (followed, waited) = follow_during("from=2", () => { _ = ann.delete("/logs/job") })
     expect followed.status() == 410 and waited == 5.5s
     expect [lines(), append(0, "one\n"), finish(4), create()].all(reply => reply.status() == 410)
+    expect search("text=one").status() == 410
     expect ann.delete("/logs/job").status() == 204 and ann.delete("/logs/job3").status() == 404
     expect listing(ann.get("/logs/job2/lines")) == "1:other\n"
   })
@@ -894,6 +991,19 @@ test "a reader sees a log between appends, and never halfway through one" with s
   })
 }
 
+test "a search sees a log between appends, and never halfway through one" with scenarios {
+  with_server(() => {
+    _ = create(retry_policy)
+    _ = append(0, "001\nERROR re")
+    (_, seen) = simulate(
+      only: [],
+      () => tasks.all(() => append(12, "try\nERROR\n"), () => found("errors=true")),
+    )
+
+    expect seen == "2* end 2" or seen == "3* end 4"
+  })
+}
+
 // The search below makes up its requests from these, on a log that's small enough to be trimmed.
 fn set_up_runner(name: Str) -> Customer {
   runner = client(if name == access_test.names[0] { "ann" } else { "bo" })
@@ -901,6 +1011,7 @@ fn set_up_runner(name: Str) -> Customer {
   _ = runner.post("/logs/{name}/bytes?offset=0", "aa\nbb\nERROR\ncc\ndd\nee\nff\ngg\n", :text)
   _ = runner.post("/logs/{name}/bytes?offset=27", "hh", :text)
   _ = runner.get("/logs/{name}/follow?wait=0")
+  _ = runner.get("/logs/{name}/search?text=r&ignore_case=true&errors=true&from=2&limit=2")
   _ = runner.put("/logs/{name}-done", `{}`)
   _ = runner.post("/logs/{name}-done/finish", `{"size":0}`)
   Customer { people: [runner] }

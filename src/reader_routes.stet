@@ -1,4 +1,5 @@
 // The routes that read logs.
+import error
 import server/http { Request, SignedIn }
 import server/store
 import server/updates
@@ -6,12 +7,14 @@ import server/verbs { Verbs }
 import ./job_log { JobLog, LogId }
 import ./page { LineNumber }
 import ./reading { Limits }
-import ./replies { Lines, Summary }
+import ./replies { Found, Lines, Summary }
+import ./searching { Phrase, Query }
 import ./state { database, State }
 
 pub fn add_routes(edit router: http.Router<Text>) {
   router.read("GET /logs/:id", show)
   router.read("GET /logs/:id/lines", show_lines)
+  router.read("GET /logs/:id/search", search)
   router.stream("GET /logs/:id/follow", follow)
 }
 
@@ -32,6 +35,30 @@ fn Range.first_line(self, log: JobLog) -> LineNumber {
 
 fn show_lines(_: SignedIn<Text>, request: Request, id: LogId, range: Range) -> Lines {
   database.read(request, state => read_lines(state, id, range))
+}
+
+// A Bool would also take what a form may send, such as "1".
+type Flag = Text where it == "true" or it == "false", "must be true or false"
+
+data Sought { text: Phrase? = none, ignore_case: Flag = "false", errors: Flag = "false" }
+Sought is http.Query { null_is_none = false }  // So an empty `text` is refused.
+
+fn Sought.to_query(self) -> Query {
+  only_errors = @errors == "true"
+  if @text is none and not only_errors {
+    fail error.bad_request("A search needs text or errors=true.")
+  }
+
+  Query { text: @text, ignores_case: @ignore_case == "true", only_errors }
+}
+
+fn search(_: SignedIn<Text>, request: Request, id: LogId, range: Range, sought: Sought) -> Found {
+  query = sought.to_query()
+  limits = Limits { entries: range.limit }
+  database.read(request, state => {
+    log = state.log(id)
+    replies.found(log, searching.search(log, state.pages, id, query, range.first_line(log), limits))
+  })
 }
 
 type WaitSeconds = Int where 0 <= it <= 300

@@ -13,6 +13,20 @@ pub data Line { number: LineNumber, offset: Size, bytes: List<u8>, is_error: Boo
 pub data Gap { first_line: Int, last_line: Int, offset: Int, size: Int, error_lines: Int }
 pub type Entry = line(Line) | gap(Gap)
 
+pub fn Entry.first_line(self) -> Int {
+  match self {
+    :line(line) => line.number
+    :gap(gap) => gap.first_line
+  }
+}
+
+pub fn Entry.last_line(self) -> Int {
+  match self {
+    :line(line) => line.number
+    :gap(gap) => gap.last_line
+  }
+}
+
 // `next` is the line to ask for next. That's the last one again if it may still grow. `end` is
 // the offset at which the entries end, or the log's size if there are none.
 pub data Excerpt { entries: List<Entry>, next: LineNumber, end: Int }

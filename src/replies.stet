@@ -6,6 +6,7 @@ import ./appending { Refusal }
 import ./job_log { JobLog, Status }
 import ./policy { Policy }
 import ./reading { Excerpt, Gap, Line }
+import ./searching { Results }
 
 pub data Summary {
   id: Text,
@@ -48,6 +49,7 @@ pub type Entry = line(ShownLine) | gap(Gap)
 pub Entry is Json { tag = :member("type") }
 
 // A line has `text` if it's valid UTF-8, and otherwise `base64`, so its bytes are exact either way.
+// Only a search's lines have `is_match`.
 pub data ShownLine {
   number: Int,
   offset: Int,
@@ -55,6 +57,7 @@ pub data ShownLine {
   base64: List<u8>?,
   is_error: Bool,
   is_complete: Bool,
+  is_match: Bool? = none,
 }
 
 pub fn lines(log: JobLog, excerpt: Excerpt) -> Lines {
@@ -68,6 +71,18 @@ pub fn lines(log: JobLog, excerpt: Excerpt) -> Lines {
   })
 
   Lines { entries, next: excerpt.next, seen: excerpt.end, size: log.size, status: log.status }
+}
+
+pub data Found { entries: List<Entry>, more: Bool, next: Int, size: Int, status: Status }
+pub Found is Json
+
+pub fn found(log: JobLog, results: Results) -> Found {
+  entries = results.findings.map(finding => match finding.entry {
+    :line(line) => Entry.line(ShownLine { ..shown_line(log, line), is_match: finding.is_match })
+    :gap(gap) => Entry.gap(gap)
+  })
+
+  Found { entries, more: results.has_more, next: results.next, size: log.size, status: log.status }
 }
 
 // Whether the client is sent the entry's numbers and its exact bytes, in just one form.

@@ -366,6 +366,7 @@ fn any_query(edit rng: random.Rng) -> Query {
     text: if only_errors and rng.below(2) == 0 { none } else { phrases[rng.below(phrases.size)] },
     ignores_case: rng.below(2) == 0,
     only_errors,
+    context: [0, 0, 1, 2, 3, 7, 200][rng.below(7)],
   }
 }
 
@@ -385,11 +386,19 @@ fn Job.meets(self, query: Query, line: [u8]) -> Bool {
 
 // All that a search should give, from line 1 and with no limit.
 fn Job.expected_findings(self, query: Query) -> List<Finding> {
-  var findings = List<Finding>()
-  for entry in @expected() {
+  entries = @expected()
+  var findings = List<Finding>(), near = Set<Int>()
+  for entry in entries {
+    if entry is :line(line) and @meets(query, line.bytes) {
+      for number in line.number - query.context..=line.number + query.context { near.add(number) }
+    }
+  }
+
+  for entry in entries {
+    is_near = near.any(number => entry.first_line() <= number <= entry.last_line())
     is_match = entry is :line(line) and @meets(query, line.bytes)
     may_hide = entry is :gap(gap) and not (query.only_errors and gap.error_lines == 0)
-    if is_match or may_hide { findings.push(Finding { entry, is_match }) }
+    if is_match or is_near or may_hide { findings.push(Finding { entry, is_match }) }
   }
 
   findings

@@ -776,6 +776,29 @@ test "a search for text gives the lines that have it, and every gap" with scenar
   })
 }
 
+test "a search gives what's near a match, even if the match is in another reply" with scenarios {
+  with_retry_log(() => {
+    expect found("errors=true&context=2") == "[2-8] 9 10* 11 12 [14-18] 19 20* 21 [22-37] end 41"
+    expect search("errors=true&context=2").json_at("entries.1.is_match") == "false"
+    for (from, expected) in [
+      (1, "[2-8] 9 more 10"),
+      (10, "10* 11 more 12"),
+      (12, "12 [14-18] more 19"),
+      (19, "19 20* more 21"),
+      (21, "21 [22-37] more 38"),
+      (38, "end 41"),
+    ] {
+      expect found("errors=true&context=2&limit=2&from={from}") == expected
+    }
+
+    // Line 19 is near line 10 across a gap, and a gap is near even if just its first line is.
+    expect found("errors=true&text=a&context=9&from=19") == "19 [22-37] end 41"
+    expect found("errors=true&text=a&context=4&from=18") == "[14-18] [22-37] end 41"
+    expect found("errors=true&text=a&context=3&from=18") == "[22-37] end 41"
+    expect found("text=a&context=200&from={Int.max_value()}") == "end {Int.max_value()}"
+  })
+}
+
 test "a search goes by bytes, even across pages, and ignores the case of ASCII alone"
     with scenarios {
   with_server(() => {
@@ -800,7 +823,7 @@ test "a search that makes no sense is refused" with scenarios {
       expect search("errors=true&text={text}").text_at("error") == "bad_request"
     }
 
-    for other in ["from=0", "limit=0", "limit=10001"] {
+    for other in ["from=0", "limit=0", "limit=10001", "context=201", "context=-1", "context="] {
       expect search("text=a&{other}").text_at("error") == "bad_request"
     }
 
@@ -810,7 +833,8 @@ test "a search that makes no sense is refused" with scenarios {
       }
     }
 
-    expect search("text={bar(200)}").status() == 200
+    expect search("errors=true&context=201").status() == 400
+    expect search("text={bar(200)}&context=200").status() == 200
     expect found("text=%20&errors=true") == "10* 20* [22-37] end 41"
   })
 }
@@ -1011,7 +1035,7 @@ fn set_up_runner(name: Str) -> Customer {
   _ = runner.post("/logs/{name}/bytes?offset=0", "aa\nbb\nERROR\ncc\ndd\nee\nff\ngg\n", :text)
   _ = runner.post("/logs/{name}/bytes?offset=27", "hh", :text)
   _ = runner.get("/logs/{name}/follow?wait=0")
-  _ = runner.get("/logs/{name}/search?text=r&ignore_case=true&errors=true&from=2&limit=2")
+  _ = runner.get("/logs/{name}/search?text=r&ignore_case=true&errors=true&context=1&from=2&limit=2")
   _ = runner.put("/logs/{name}-done", `{}`)
   _ = runner.post("/logs/{name}-done/finish", `{"size":0}`)
   Customer { people: [runner] }

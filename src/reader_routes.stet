@@ -6,6 +6,7 @@ import server/updates
 import server/verbs { Verbs }
 import ./job_log { JobLog, LogId }
 import ./page { LineNumber }
+import ./policy { ContextLines }
 import ./reading { Limits }
 import ./replies { Found, Lines, Summary }
 import ./searching { Phrase, Query }
@@ -40,7 +41,13 @@ fn show_lines(_: SignedIn<Text>, request: Request, id: LogId, range: Range) -> L
 // A Bool would also take what a form may send, such as "1".
 type Flag = Text where it == "true" or it == "false", "must be true or false"
 
-data Sought { text: Phrase? = none, ignore_case: Flag = "false", errors: Flag = "false" }
+data Sought {
+  text: Phrase? = none,
+  ignore_case: Flag = "false",
+  errors: Flag = "false",
+  context: ContextLines = 0,
+}
+
 Sought is http.Query { null_is_none = false }  // So an empty `text` is refused.
 
 fn Sought.to_query(self) -> Query {
@@ -49,7 +56,7 @@ fn Sought.to_query(self) -> Query {
     fail error.bad_request("A search needs text or errors=true.")
   }
 
-  Query { text: @text, ignores_case: @ignore_case == "true", only_errors }
+  Query { text: @text, ignores_case: @ignore_case == "true", only_errors, context: @context }
 }
 
 fn search(_: SignedIn<Text>, request: Request, id: LogId, range: Range, sought: Sought) -> Found {

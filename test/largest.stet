@@ -17,11 +17,13 @@ data Entry {
   first_line: Int = 0,
   last_line: Int = 0,
   size: Int = 0,
+  is_match: Bool = false,
 }
 
 Entry is Json { kind as "type" }
 data Lines is Json { entries: List<Entry>, size: Int }
-data Summary is Json { size: Int, lines: Int, kept_bytes: Int }
+data Found is Json { entries: List<Entry>, more: Bool, next: Int }
+data Summary is Json { size: Int, lines: Int, error_lines: Int, kept_bytes: Int }
 
 fn check(holds: Bool, what: Str) {
   if not holds { panic("expected that {what}") }
@@ -71,6 +73,10 @@ fn read(api: web.Client, path: Url) -> List<Entry> {
   json.decode<Lines>(api.request(path, web.Request { max_body: 256 << 20 }).body).entries
 }
 
+fn search(api: web.Client, path: Url) -> Found {
+  json.decode<Found>(api.request(path, web.Request { max_body: 256 << 20 }).body)
+}
+
 fn build_line(number: Int) -> Text {
   "{if number % 100_000 == 0 { "ERROR" } else { "built" }} step {number} of a long job, with some words to fill its line\n"
 }
@@ -100,12 +106,42 @@ fn check_long_build(api: web.Client) {
   }
 }
 
+fn search_long_build(api: web.Client) {
+  began = Clock.monotonic()
+  errors =
+    search(api, "/logs/build/search?text=error%20STEP&ignore_case=true&context=200&limit=10000")
+  check(Clock.monotonic() - began < 2s, "32 MiB is searched in under two seconds")
+  check(errors.entries.count(it => it.is_match) == 10 and not errors.more, "each error is found")
+}
+
+// The one error that matters comes after 5,000 that don't.
+fn try_many_retries(api: web.Client) {
+  create(api, "retries", `{"ignore_markers":["retrying"],"context_after":40}`)
+  plain = "-".repeat(79) + "\n"
+  output = (plain.repeat(30) + "ERROR retrying\n").repeat(5000)
+    + "ERROR fatal\n"
+    + "  at frame\n".repeat(40)
+    + plain.repeat(100_000)
+  summary = send_all(api, "retries", output)
+  check(summary.error_lines == 1 and summary.kept_bytes == 4_194_257, "the retries are ignored")
+
+  entries = search(api, "/logs/retries/search?errors=true&context=40").entries
+  check(entries[0].first_line == 13_460 and entries[0].last_line == 154_995, "a gap comes first")
+  check(entries.size == 47, "the whole traceback is there")
+  for at, entry in entries[1..] {
+    check(entry.number == 154_996 + at, "the passage is in order")
+    check(entry.is_match == (entry.number == 155_001), "the fatal error is the one match")
+  }
+}
+
 // JSON takes six bytes for each of this line's.
 fn try_longest_line(api: web.Client) {
   line = "\u{1}".repeat(max_allowance)
   create(api, "long", "\{\"allowance\":{max_allowance}}")
   _ = send_all(api, "long", line)
   check(read(api, "/logs/long/follow")[0].text == line, "the longest line is served")
+  found = search(api, "/logs/long/search?text=%01&ignore_case=true&context=200")
+  check(found.entries[0].text == line, "the longest line is found")
   check(append(api, "long", max_allowance, "x\nok\n").kept_bytes == 3, "a byte more drops it")
 }
 
@@ -160,6 +196,12 @@ fn try_most_lines(api: web.Client) {
     summary.lines == 3 * max_piece and summary.kept_bytes == 1_500_000,
     "blank lines are trimmed",
   )
+
+  first = search(api, "/logs/blank/search?errors=true&context=200")
+  dropped = summary.lines - summary.kept_bytes
+  check(first.more and first.next > dropped + 1_000_000, "a search stops after a million lines")
+  rest = search(api, "/logs/blank/search?errors=true&context=200&from={first.next}")
+  check(not rest.more and rest.next == summary.lines + 1, "the next one reaches the end")
 }
 
 fn main() {
@@ -177,7 +219,9 @@ fn main() {
   _ = exec.stop(server, :kill, 0s)
   server = start()
   check_long_build(api)
+  search_long_build(api)
 
+  try_many_retries(api)
   try_longest_line(api)
   try_long_bar(api)
   try_most_long_lines(api)

@@ -48,3 +48,12 @@ pub proof fn lines_of_part(output: [u8], offset: Int, bytes: [u8], size: Int) {
   claim line_at(output, offset + size)
     == line_at(output, offset) + bytes[..size].count(byte => byte == '\n')
 }
+
+// Whether the bytes from `start` to `end` are all that the first `size` have of line `number`.
+pub spec fn is_line(output: [u8], size: Int, number: Int, start: Int, end: Int) -> Bool {
+  0 <= start < end <= size <= output.size
+    and line_at(output, start) == number
+    and line_at(output, end - 1) == number
+    and starts_line(output, start)
+    and (end == size or starts_line(output, end))
+}

@@ -178,3 +178,59 @@ spec fn Entry.end(self) -> Int {
     :gap(gap) => gap.offset + gap.size
   }
 }
+
+// Whether the entry is true, and goes on until a line or the log ends.
+pub spec fn Entry.is_exact(self, log: JobLog, pages: Pages, id: Str, output: [u8]) -> Bool {
+  opaque
+  @is_true(pages, id, output)
+    and @end() <= log.size
+    and (@end() == log.size or starts_line(output, @end()))
+}
+
+// The line after the first `count` entries of an excerpt that began at `from`.
+pub spec fn Excerpt.line_after(self, count: Int, from: Int) -> Int {
+  if @entries.get(count - 1) is some(entry) { entry.last_line() + 1 } else { from }
+}
+
+// What the claim on `excerpt` comes to, in terms of line numbers.
+pub spec fn Excerpt.skips_no_line(
+  self,
+  from: Int,
+  log: JobLog,
+  pages: Pages,
+  id: Str,
+  output: [u8],
+) -> Bool {
+  after = @line_after(@entries.size, from)
+  (if @end < log.size { @next == after } else { after > log.line_count() })
+    and every at, entry in @entries {
+      entry.is_exact(log, pages, id, output)
+        and entry.first_line() <= @line_after(at, from) <= entry.last_line()
+    }
+}
+
+pub proof fn Excerpt.goes_line_by_line(
+  self,
+  from: Int,
+  limits: Limits,
+  log: JobLog,
+  pages: Pages,
+  id: Str,
+  output: [u8],
+) {
+  require log.counts(output)
+  require are_true(@entries, from, pages, id, output), @ends_well(log, from, limits, output)
+  claim @skips_no_line(from, log, pages, id, output)
+
+  prove every at, entry in @entries { entry.end() <= log.size } by {
+    ends_ascend(@entries, at, from, pages, id, output)
+  }
+}
+
+proof fn ends_ascend(entries: [Entry], at: Int, from: Int, pages: Pages, id: Str, output: [u8]) {
+  require are_true(entries, from, pages, id, output), 0 <= at < entries.size
+  claim entries[at].end() <= entries[entries.size - 1].end()
+  decreases entries.size - at
+
+  if at + 1 < entries.size { ends_ascend(entries, at + 1, from, pages, id, output) }
+}

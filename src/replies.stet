@@ -77,6 +77,13 @@ pub data Found { entries: List<Entry>, more: Bool, next: Int, size: Int, status:
 pub Found is Json
 
 pub fn found(log: JobLog, results: Results) -> Found {
+  claim result.next == results.next and result.more == results.has_more
+  claim result.entries.size == results.findings.size
+  claim every at, finding in results.findings {
+    shows(result.entries[at], finding.entry)
+      and (result.entries[at] is not :line(sent) or sent.is_match == finding.is_match)
+  }
+
   entries = results.findings.map(finding => match finding.entry {
     :line(line) => Entry.line(ShownLine { ..shown_line(log, line), is_match: finding.is_match })
     :gap(gap) => Entry.gap(gap)

@@ -17,6 +17,7 @@ None.
 11. A search hides nothing: if I page through a finished log, every line of my job's output that meets my search comes back just once, as a match or inside a gap. No other line is called a match.
 12. A line that I said to ignore never starts a passage or counts as an error, however it was cut into pieces.
 13. A log that uses neither `ignore_markers` nor `context_after` keeps just what it did before there were such fields.
+14. A log that I send with `create=true` or `finish=true` reads just as it would if I'd sent it with the separate calls.
 
 ## Other rules
 - Only `\n` ends a line. A `\r` is an ordinary byte, so a progress bar is one long line.
@@ -30,6 +31,10 @@ None.
 - A follower gets the whole of an unfinished line each time that it grows.
 - Creating a log again gets 200 if the policy is the same, and otherwise 409 `other_policy`.
 - Another runner's log gets 403 `not_yours`.
+- `create=true` makes a log only under an ID that was never used. A deleted log's ID gets 410 (rule 10).
+- A piece that's refused neither creates nor finishes its log (rule 3). So `create=true` on a new ID, with an offset above 0, gets 409 `ahead` with `size` 0, and the ID stays free.
+- With `finish=true`, a piece that ends before the log does gets 409 `wrong_size`, even if the log is finished, unless it's a `contradiction`. A repeat that ends where the log does finishes it.
+- A piece's flags are checked with its offset, so a bad one gets 400 even for an unknown log or an encoded piece.
 - A piece's `Content-Encoding` is read as a finish's is: an empty one, or a list of just `identity`, names no coding. The 415 comes before the log is looked up.
 - Asking for a line that was dropped returns the whole of its gap, which may start at lines that the reader has already seen. A gap that ends in an unfinished line is sent again as it grows.
 - Asking for a line past the end returns no entries, and isn't an error.

@@ -101,6 +101,12 @@ pub fn finish(edit log: JobLog, size: Size) {
   log.finish()
 }
 
+// Appends the job's last piece, and finishes the log where that piece ends.
+pub fn append_last(edit log: JobLog, edit pages: Pages, id: Str, offset: Size, piece: [u8]) {
+  append(edit log, edit pages, id, offset, piece)
+  finish(edit log, offset + piece.size)
+}
+
 // Whether the piece differs from a byte in any page that covers some of what it repeats.
 spec fn differs_from_stored(log: JobLog, pages: Pages, id: Str, offset: Int, piece: [u8]) -> Bool {
   repeated_end = min(offset + piece.size, log.size)

@@ -357,6 +357,90 @@ test "a follower who is behind doesn't wait, and a repeated piece wakes nobody" 
   })
 }
 
+fn append_with(flags: Str, offset: Int, piece: [u8], runner: Str = "ann") -> Reply {
+  client(runner).call_with_bytes("POST", "/logs/job/bytes?offset={offset}&{flags}", piece)
+}
+
+// A write's HTTP status, then the log's status or the reason for a 409, and the log's size.
+fn outcome(reply: Reply) -> Text {
+  word = reply.text_at(if reply.status() == 409 { "error" } else { "status" })
+  "{reply.status()} {word} {reply.int_at("size")}"
+}
+
+test "a last piece finishes the log, whether it's new, a repeat or empty, and is safe to resend"
+    with scenarios {
+  (stored, offset) = each((4, 4), (6, 4), (7, 4), (7, 7))
+  output = "one\ntwo"
+  with_server(() => {
+    _ = create()
+    _ = append(0, output[..stored])
+    for _ in 0..2 {
+      expect outcome(append_with("finish=true", offset, output[offset..])) == "200 finished 7"
+    }
+
+    read = lines()
+    expect listing(read) == "1:one\n2:two" and read.json_at("entries.1.is_complete") == "true"
+    expect outcome(append_with("finish=true", 4, "two\n")) == "409 finished 7"
+    expect lines().body == read.body
+  })
+}
+
+test "a last piece that's refused, as for ending before the log does, changes nothing"
+    with scenarios {
+  is_finished = each(false, true)
+  with_server(() => {
+    _ = create()
+    _ = append(0, "one\ntwo")
+    if is_finished { _ = finish(7) }
+
+    before = lines()
+    for (offset, piece, why) in [
+      (0, "one\n", "wrong_size"),
+      (6, "", "wrong_size"),
+      (0, "oXe\n", "contradiction"),
+      (4, "twX", "contradiction"),
+      (8, "", "ahead"),
+    ] {
+      expect outcome(append_with("finish=true", offset, piece)) == "409 {why} 7"
+    }
+
+    for name in ["bo", "eve"] {
+      expect append_with("finish=true", 7, "", name).status() == 403
+    }
+
+    expect lines().body == before.body
+  })
+}
+
+test "a follower hears of a last piece at once, even an empty one" with scenarios {
+  (piece, expected) = each(("", ""), ("b", "2:b"))
+  with_server(() => {
+    _ = create()
+    _ = append(0, "a\n")
+    (last, waited) = follow_during("from=2&seen=2", () => {
+      expect append_with("finish=true", 2, piece).status() == 200
+    })
+
+    expect listing(last) == expected and last.text_at("status") == "finished" and waited == 5.5s
+  })
+}
+
+test "a piece's flags take only true or false" with scenarios {
+  with_server(() => {
+    expect append_with("finish=true", 0, "a\n").status() == 404
+    expect append_with("finish=1", 0, "a\n").status() == 400
+
+    _ = create()
+    for value in ["", "1", "0", "on", "yes", "TRUE"] {
+      refused = append_with("finish={value}", 0, "a\n")
+      expect refused.status() == 400 and refused.text_at("error") == "bad_request"
+    }
+
+    expect outcome(append(0, "")) == "200 growing 0"
+    expect outcome(append_with("finish=false", 0, "a\n")) == "200 growing 2"
+  })
+}
+
 // The query that README.md tells a follower to send after this reply.
 fn query_after(reply: Reply) -> Text { "from={reply.int_at("next")}&seen={reply.int_at("seen")}" }
 

@@ -4,6 +4,7 @@ import server/http { Request, SignedIn }
 import server/store
 import server/updates
 import server/verbs { Verbs }
+import ./flag { Flag }
 import ./job_log { JobLog, LogId }
 import ./page { LineNumber }
 import ./policy { ContextLines }
@@ -37,9 +38,6 @@ fn Range.first_line(self, log: JobLog) -> LineNumber {
 fn show_lines(_: SignedIn<Text>, request: Request, id: LogId, range: Range) -> Lines {
   database.read(request, state => read_lines(state, id, range))
 }
-
-// A Bool would also take what a form may send, such as "1".
-type Flag = Text where it == "true" or it == "false", "must be true or false"
 
 data Sought {
   text: Phrase? = none,

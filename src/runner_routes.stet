@@ -6,6 +6,7 @@ import server/saved_state { Tx }
 import server/verbs { Verbs }
 import ./access { Runner }
 import ./appending { Refusal }
+import ./flag { Flag }
 import ./job_log { JobLog, LogId }
 import ./policy { Wanted }
 import ./replies { summary }
@@ -40,13 +41,26 @@ fn create(runner: Runner, request: Request, id: LogId, wanted: Wanted) -> Respon
   })
 }
 
-data At is http.Query { offset: Size }
+data Sending { offset: Size, finish: Flag = "false" }
+Sending is http.Query { null_is_none = false }  // So an empty flag is refused.
 
-fn append(runner: Runner, request: Request, id: LogId, at: At, piece: http.Body) -> Response {
+fn append(
+  runner: Runner,
+  request: Request,
+  id: LogId,
+  asked: Sending,
+  piece: http.Body,
+) -> Response {
   check_not_encoded(request)
   database.write(request, runner.caller, (state, tx) => {
     var log = own_log(state, tx, id)
-    appending.append(edit log, edit state.pages, id, at.offset, piece.bytes) catch Refusal(why) {
+    {
+      if asked.finish == "true" {
+        appending.append_last(edit log, edit state.pages, id, asked.offset, piece.bytes)
+      } else {
+        appending.append(edit log, edit state.pages, id, asked.offset, piece.bytes)
+      }
+    } catch Refusal(why) {
       return replies.refusal(why, log)
     }
 

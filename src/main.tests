@@ -184,6 +184,7 @@ test "a reader's token changes nothing, even if it has the runner's name" with s
 
     reader = client("namesake")
     expect reader.put("/logs/new", `{}`).status() == 403
+    expect reader.post("/logs/new/bytes?offset=0&create=true", "x", :text).status() == 403
     expect reader.post("/logs/job/bytes?offset=0", "x", :text).status() == 403
     expect reader.post("/logs/job/finish", `{"size":0}`).status() == 403
     expect reader.delete("/logs/job").status() == 403
@@ -425,19 +426,112 @@ test "a follower hears of a last piece at once, even an empty one" with scenario
   })
 }
 
+const both_flags = "create=true&finish=true"
+
+test "a short job's log is sent in one call, which is safe to repeat, even after a crash"
+    with scenarios {
+  output = "start\nERROR: no disk\nexit 1"
+  with_server(() => {
+    sent = append_with(both_flags, 0, output)
+    expect outcome(sent) == "201 finished 27" and sent.text_at("runner") == "ann"
+    expect ["lines", "error_lines", "kept_bytes"].map(name => sent.int_at(name)) == [3, 1, 27]
+    expect sent.json_at("policy") == client("ann").put("/logs/other", `{}`).json_at("policy")
+
+    read = lines()
+    expect read.json_at("entries.2")
+      == `{"type":"line","number":3,"offset":21,"text":"exit 1","is_error":false,"is_complete":true}`
+
+    power_loss()
+    start([])
+    expect client("eve").get("/logs/job").body == sent.body and lines().body == read.body
+
+    again = append_with(both_flags, 0, output)
+    expect again.status() == 200 and again.body == sent.body and lines().body == read.body
+  })
+}
+
+test "a job that printed nothing is sent in one call too" with scenarios {
+  with_server(() => {
+    sent = append_with(both_flags, 0, "")
+    expect outcome(sent) == "201 finished 0" and sent.int_at("lines") == 0
+    expect outcome(append_with(both_flags, 0, "")) == "200 finished 0"
+    expect outcome(append_with("create=true", 0, "a\n")) == "409 finished 0"
+  })
+}
+
+test "every piece may ask to create its log, and the separate calls still work" with scenarios {
+  with_server(() => {
+    expect outcome(append_with("create=true", 0, "a\n")) == "201 growing 2"
+    expect outcome(append_with("create=true", 2, "b\n")) == "200 growing 4"
+    expect outcome(create()) == "200 growing 4"
+    expect create(`{"allowance":48}`).text_at("error") == "other_policy"
+    expect outcome(finish(4)) == "200 finished 4"
+  })
+}
+
+test "a log that's already there keeps its policy, and is trimmed by its last piece"
+    with scenarios {
+  with_server(() => {
+    _ = create(`{"allowance":48,"context_lines":1}`)
+    _ = append(0, "start\n1\n2\n3\n")
+    var piece = "ERROR: no disk\n"
+    for number in 4..=30 { piece.add("{number}\n") }
+
+    sent = append_with(both_flags, 12, piece)
+    expect outcome(sent) == "200 finished 102"
+    expect ["lines", "kept_bytes", "policy.allowance"].map(it => sent.int_at(it)) == [32, 47, 48]
+    expect listing(lines()).replace("\n", " ")
+      == "1:start 2:1 3:2 4:3 5:ERROR: no disk 6:4 [7-26]27:25 28:26 29:27 30:28 31:29 32:30 "
+  })
+}
+
+test "a piece that's refused creates no log" with scenarios {
+  flags = each("create=true", both_flags)
+  with_server(() => {
+    for piece in ["", "b\n"] {
+      expect outcome(append_with(flags, 2, piece)) == "409 ahead 0"
+    }
+
+    expect append_with(flags, 0, "a\n", "eve").status() == 403
+    expect append_with(flags, 0, "a\n", "stranger").status() == 401
+
+    encoded = client("ann")
+      .with_header("content-encoding", "gzip")
+      .call_with_bytes("POST", "/logs/job/bytes?offset=0&{flags}", gzipped_hello())
+    expect encoded.status() == 415
+    expect lines().status() == 404 and create(`{"allowance":48}`).status() == 201
+  })
+}
+
+test "a piece can't take over another runner's log, or bring back a deleted one" with scenarios {
+  flags = each("create=true", both_flags)
+  with_server(() => {
+    _ = append_with("create=true", 0, "a\n")
+    expect append_with(flags, 0, "a\n", "bo").text_at("error") == "not_yours"
+    expect outcome(append(0, "")) == "200 growing 2"
+
+    _ = client("ann").delete("/logs/job")
+    for name in ["ann", "bo"] { expect append_with(flags, 0, "a\n", name).status() == 410 }
+    expect lines().status() == 410
+  })
+}
+
 test "a piece's flags take only true or false" with scenarios {
   with_server(() => {
     expect append_with("finish=true", 0, "a\n").status() == 404
+    expect append_with("create=false", 0, "a\n").status() == 404
     expect append_with("finish=1", 0, "a\n").status() == 400
 
     _ = create()
-    for value in ["", "1", "0", "on", "yes", "TRUE"] {
-      refused = append_with("finish={value}", 0, "a\n")
-      expect refused.status() == 400 and refused.text_at("error") == "bad_request"
+    for flag in ["create", "finish"] {
+      for value in ["", "1", "0", "on", "yes", "TRUE"] {
+        refused = append_with("{flag}={value}", 0, "a\n")
+        expect refused.status() == 400 and refused.text_at("error") == "bad_request"
+      }
     }
 
     expect outcome(append(0, "")) == "200 growing 0"
-    expect outcome(append_with("finish=false", 0, "a\n")) == "200 growing 2"
+    expect outcome(append_with("create=false&finish=false", 0, "a\n")) == "200 growing 2"
   })
 }
 

@@ -41,7 +41,7 @@ fn create(runner: Runner, request: Request, id: LogId, wanted: Wanted) -> Respon
   })
 }
 
-data Sending { offset: Size, finish: Flag = "false" }
+data Sending { offset: Size, create: Flag = "false", finish: Flag = "false" }
 Sending is http.Query { null_is_none = false }  // So an empty flag is refused.
 
 fn append(
@@ -53,7 +53,14 @@ fn append(
 ) -> Response {
   check_not_encoded(request)
   database.write(request, runner.caller, (state, tx) => {
-    var log = own_log(state, tx, id)
+    // A deleted log still has its row, so it isn't created again.
+    is_new = asked.create == "true" and not state.logs.has(id)
+    var log = if is_new {
+      JobLog(tx.user_id, Wanted {}.to_policy())
+    } else {
+      own_log(state, tx, id)
+    }
+
     {
       if asked.finish == "true" {
         appending.append_last(edit log, edit state.pages, id, asked.offset, piece.bytes)
@@ -65,7 +72,7 @@ fn append(
     }
 
     state.logs.put(id, log)
-    http.json_of(200, summary(id, log))
+    http.json_of(if is_new { 201 } else { 200 }, summary(id, log))
   })
 }
 

@@ -2,6 +2,7 @@
 import codec
 import error
 import json
+import random
 import tasks
 import server/access_test { Customer }
 import server/request_search
@@ -513,6 +514,92 @@ test "a piece can't take over another runner's log, or bring back a deleted one"
     _ = client("ann").delete("/logs/job")
     for name in ["ann", "bo"] { expect append_with(flags, 0, "a\n", name).status() == 410 }
     expect lines().status() == 410
+  })
+}
+
+// Some of these make errors, ignored lines or lines that are too long for `retry_policy`.
+fn any_output(edit rng: random.Rng) -> Text {
+  parts: List<Text> = ["\n", "a\n", "bcd\n", "e", "ERROR", "retry", bar(30)]
+  List.filled_by(rng.below(40), _ => parts[rng.below(parts.size)]).join("")
+}
+
+test "a log that's sent with the flags reads like one that's sent with the separate calls" (
+  seed: u64,
+) with scenarios {
+  with_server(() => {
+    var rng = random.new(seed), sent = 0
+    ann = client("ann")
+    output = any_output(edit rng)
+    has_policy = rng.below(3) > 0
+    if has_policy { _ = create(retry_policy) }
+    _ = ann.put("/logs/twin", if has_policy { retry_policy } else { `{}` })
+
+    loop {
+      offset = if rng.below(3) == 0 { rng.below(sent + 1) } else { sent }
+      sent = min(sent + rng.below(150), output.size)
+      is_last = sent == output.size and rng.below(3) > 0
+      piece = output[offset..sent]
+      flagged = append_with("create=true&finish={is_last}", offset, piece)
+
+      var separate = ann.post("/logs/twin/bytes?offset={offset}", piece, :text)
+      if is_last {
+        separate = ann.post("/logs/twin/finish", "\{\"size\":{sent}}")
+      }
+
+      expect separate.status() == 200 and flagged.body == separate.body.replace("twin", "job")
+      expect lines().body == ann.get("/logs/twin/lines").body
+      if is_last { break }
+    }
+  })
+}
+
+test "of pieces that would create one log at once, just one does" with scenarios {
+  with_server(() => {
+    runners = ["ann", "ann", "bo"]
+    statuses = simulate(only: [], () => {
+      tasks.map_index(3, i => append_with(both_flags, 0, runners[i], runners[i]).status())
+    })
+
+    winner = client("eve").get("/logs/job").text_at("runner")
+    expect listing(lines()) == "1:{winner}"
+    if winner == "ann" {
+      expect statuses == [201, 200, 403] or statuses == [200, 201, 403]
+    } else {
+      expect statuses == [403, 403, 201]
+    }
+  })
+}
+
+test "a last piece that races with a longer one finishes the log at its own end, or not at all"
+    with scenarios {
+  with_server(() => {
+    outcomes = simulate(
+      only: [],
+      () => tasks.all(
+        () => outcome(append_with(both_flags, 0, "a\n")),
+        () => outcome(append_with("create=true", 0, "a\nb\n")),
+      ),
+    )
+
+    expect outcomes == ("201 finished 2", "409 finished 2")
+      or outcomes == ("409 wrong_size 4", "201 growing 4")
+  })
+}
+
+test "whatever fails, a log that's sent in one call is whole and finished, or isn't there"
+    with scenarios {
+  set_time_limit(120s)
+  with_server(() => {
+    reply = simulate(() => append_with(both_flags, 0, "a\nb"))
+    read = lines()
+    is_saved = read.status() != 404
+    if reply.end is :status(201) { expect is_saved }
+    if is_saved {
+      expect listing(read) == "1:a\n2:b" and read.text_at("status") == "finished"
+    }
+
+    status = if is_saved { 200 } else { 201 }
+    expect outcome(append_with(both_flags, 0, "a\nb")) == "{status} finished 3"
   })
 }
 
@@ -1216,6 +1303,7 @@ fn set_up_runner(name: Str) -> Customer {
   _ = runner.get("/logs/{name}/search?text=r&ignore_case=true&errors=true&context=1&from=2&limit=2")
   _ = runner.put("/logs/{name}-done", `{}`)
   _ = runner.post("/logs/{name}-done/finish", `{"size":0}`)
+  _ = runner.post("/logs/{name}-short/bytes?offset=0&{both_flags}", "aa\nbb", :text)
   Customer { people: [runner] }
 }
 

@@ -23,7 +23,7 @@ data Entry {
 Entry is Json { kind as "type" }
 data Lines is Json { entries: List<Entry>, size: Int }
 data Found is Json { entries: List<Entry>, more: Bool, next: Int }
-data Summary is Json { size: Int, lines: Int, error_lines: Int, kept_bytes: Int }
+data Summary is Json { status: Text, size: Int, lines: Int, error_lines: Int, kept_bytes: Int }
 
 fn check(holds: Bool, what: Str) {
   if not holds { panic("expected that {what}") }
@@ -204,6 +204,19 @@ fn try_most_lines(api: web.Client) {
   check(not rest.more and rest.next == summary.lines + 1, "the next one reaches the end")
 }
 
+fn try_one_call(api: web.Client) {
+  for status in [201, 200] {
+    reply = api.post(
+      "/logs/short/bytes?offset=0&create=true&finish=true",
+      :bytes("application/octet-stream", "\n".repeat(max_piece)),
+    )
+
+    summary = json.decode<Summary>(reply.body)
+    check(reply.status == status, "just the first call creates the log")
+    check(summary.status == "finished" and summary.lines == max_piece, "one call sends it all")
+  }
+}
+
 fn main() {
   url = settings.url("URL") else panic("URL isn't set")
   api = web.Client {
@@ -228,5 +241,6 @@ fn main() {
   try_longest_error(api)
   try_most_gaps(api)
   try_most_lines(api)
+  try_one_call(api)
   check(exec.stop(server, :term, 10s) is :exited(0), "the server stops cleanly")
 }

@@ -103,6 +103,20 @@ pub fn finish(edit log: JobLog, size: Size) {
 
 // Appends the job's last piece, and finishes the log where that piece ends.
 pub fn append_last(edit log: JobLog, edit pages: Pages, id: Str, offset: Size, piece: [u8]) {
+  spec end = offset + piece.size
+  claim if succeeds { log.status is :finished and log.size == end }
+  claim if fails { identical(log, old log) and identical(pages, old pages) }
+
+  // It's refused as any piece would be, or for ending before the log does.
+  claim fails
+    == (offset > old log.size
+      or differs_from_stored(old log, old pages, id, offset, piece)
+      or (old log.status is not :growing and end > old log.size)
+      or end < old log.size)
+
+  claim leaves_other_logs(pages, old pages, id)
+  claim if holds_some_output(old log, old pages, id) { holds_some_output(log, pages, id) }
+
   append(edit log, edit pages, id, offset, piece)
   finish(edit log, offset + piece.size)
 }

@@ -18,6 +18,7 @@ None.
 12. A line that I said to ignore never starts a passage or counts as an error, however it was cut into pieces.
 13. A log that uses neither `ignore_markers` nor `context_after` keeps just what it did before there were such fields.
 14. A log that I send with `create=true` or `finish=true` reads just as it would if I'd sent it with the separate calls.
+15. A full disk never costs me an acknowledged byte of a log that I didn't delete, and once there's room again, writes work without a restart.
 
 ## Other rules
 - Only `\n` ends a line. A `\r` is an ordinary byte, so a progress bar is one long line.
@@ -44,6 +45,6 @@ None.
 - The allowance counts a log's own bytes, and not what's stored about each line.
 - There's no quota on a runner's logs, and nothing expires. A log stays until its runner deletes it, and nobody else can, even if that runner has retired.
 - A delete that's cut short leaves the log unreadable, and has to be repeated to free all of its space.
-- When the disk is full, logs can still be read and deleted. Other writes get 507 until deletes have freed enough.
+- When the disk is full, logs can still be read and deleted. Other writes get 507 until deletes have freed enough, unless another program has taken the reserve that the store let go of. Then deletes free nothing, and get 507 too once they've used 1 MB of the journal's own reserve: after about 1,100 logs of 100 KB with short IDs, or under 80 if that program is still writing. Only freeing other space on the disk ends that, and 1 GiB is enough. README.md has the sums.
 - The `idempotency-key` header is ignored, since offsets do its job.
 - One token's name can have 1,000 followers waiting at once. More get 429.

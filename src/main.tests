@@ -1186,12 +1186,26 @@ test "a delete that's cut short leaves the log unreadable, and a repeat complete
   })
 }
 
+fn set_free_bytes(count: Int) {
+  scenarios.main_host().edit_disk(disk => disk.free_bytes = count)
+}
+
+fn send_to(id: Str, query: Str, piece: [u8]) -> Reply {
+  client("ann").call_with_bytes("POST", "/logs/{id}/bytes?{query}", piece)
+}
+
 // Leaves the disk no free space. Unlike with `set_disk_fault(:full)`, the store can still write in
-// the space that it holds in reserve.
-fn fill_disk() {
+// the space that it holds in reserve. Another program goes on taking whatever comes free for
+// `seconds_taken`.
+fn fill_disk(seconds_taken: Int = 0) {
   wait(1m)  // for the reserve to be set aside
-  scenarios.main_host().edit_disk(disk => disk.free_bytes = 0)
-  expect client("ann").post("/logs/job-/bytes?offset=6", "x".repeat(500_000), :text).status() == 507
+  set_free_bytes(0)
+  for second in 0..max(seconds_taken, 1) {
+    expect send_to("big", "offset=0&create=true", bar(500_000)).status() == 507
+    wait(1s)
+    if second < seconds_taken { set_free_bytes(0) }
+  }
+
   wait(10s)  // for the store to recover from that write
 }
 
@@ -1205,6 +1219,110 @@ test "a log can be deleted when the disk is full, and the delete can be repeated
     for _ in 0..2 { expect client("ann").delete("/logs/job").status() == 204 }
     expect lines().status() == 410
     expect remains_of("job") == Remains { pages: 0, kept_bytes: 0 }
+  })
+}
+
+fn hundred_kb() -> Text { "{bar(99)}\n".repeat(1000) }
+
+fn send_finished_logs(count: Int) {
+  output = hundred_kb()
+  for number in 0..count {
+    expect send_to("log-{number}", "offset=0&{both_flags}", output).status() == 201
+  }
+}
+
+fn delete_numbered(number: Int) -> Int { client("ann").delete("/logs/log-{number}").status() }
+
+// All that's kept of a log of up to 1,000 lines.
+fn text_of(id: Str) -> Text {
+  entries = json.parse(client("eve").get("/logs/{id}/lines").body).at("entries").items()
+  entries.map(entry => entry.at("text").text()).join("")
+}
+
+// The free bytes and those of the reserve, which README.md has an operator add up.
+fn working_space() -> Int {
+  scenarios.main_host().edit_disk(disk => {
+    disk.free_bytes + (disk.files.get("data/store/room")?.size else 0)
+  })
+}
+
+test "deletes bring writes back, if nothing else takes the space that they need" with scenarios {
+  set_time_limit(120s)
+  with_server(() => {
+    send_finished_logs(600)
+    fill_disk()
+
+    // The store has let go of part of its reserve, and takes writes until that's used up.
+    var size = 0
+    while send_to("big", "offset={size}&create=true", "\n".repeat(20_000)).status() != 507 {
+      size += 20_000
+      expect size < 4_000_000
+    }
+
+    wait(1m)
+    expect create().status() == 507 and working_space() > 0
+
+    for number in 0..599 { expect delete_numbered(number) == 204 }
+    wait(10m)
+    expect create().status() == 201 and text_of("log-599") == hundred_kb()
+  })
+}
+
+test "if another program takes the reserve, deletes free nothing and run out, until there's room"
+    with scenarios {
+  set_time_limit(300s)
+  with_server(() => {
+    send_finished_logs(1500)
+    fill_disk(seconds_taken: 15)
+    expect working_space() == 0
+
+    // By README.md, each of these takes about 1,000 bytes of the 1 MB that's left.
+    since = checkpoint()
+    statuses = List.filled_by(1499, number => delete_numbered(number))
+    deleted = statuses.count(status => status == 204)
+    expect 950 <= deleted <= 1050 and statuses[deleted..].all(status => status == 507)
+    expect since.was_logged("a flush or a merge failed: the disk is full")
+
+    wait(10m)
+    expect create().status() == 507
+    for number in [deleted, 1499] { expect text_of("log-{number}") == hundred_kb() }
+
+    set_free_bytes(1 << 30)
+    wait(1m)
+    expect delete_numbered(1499) == 204 and create().status() == 201
+    for number in deleted..1499 { expect delete_numbered(number) == 204 }
+  })
+}
+
+test "however the disk fills, no acknowledged byte is lost, and writes come back with the room" (
+  seed: u64,
+) with scenarios {
+  set_time_limit(120s)
+  with_server(() => {
+    var rng = random.new(seed), acknowledged = ""
+    _ = create()
+    send_finished_logs(2)
+    for step in 0..20 {
+      match rng.below(8) {
+        0 | 1 | 2 => set_free_bytes([0, 0, 5000, 5_000_000][rng.below(4)])
+        3 => wait([1s, 1m][rng.below(2)])
+        4 => expect [204, 507].has(delete_numbered(0))
+        else => {
+          piece = "{step}{bar([1, 100_000][rng.below(2)])}\n"
+          status = append(acknowledged.size, piece).status()
+          if status == 200 { acknowledged += piece } else { expect status == 507 }
+        }
+      }
+    }
+
+    expect text_of("job") == acknowledged
+    set_free_bytes(1 << 30)
+    wait(1m)
+    expect append(acknowledged.size, "end").status() == 200
+
+    power_loss()
+    start([])
+    expect text_of("job") == "{acknowledged}end" and text_of("log-1") == hundred_kb()
   })
 }
 

@@ -1222,6 +1222,36 @@ test "a log can be deleted when the disk is full, and the delete can be repeated
   })
 }
 
+test "when the disk is full, a log can be finished and a piece repeated, but nothing grows"
+    with scenarios {
+  seconds_taken = each(0, 15)
+  with_server(() => {
+    for id in ["job", "second"] { _ = send_to(id, "offset=0&create=true", "start\n") }
+    fill_disk(seconds_taken)
+    expect append(6, bar(500_000)).status() == 507
+
+    expect outcome(append(0, "start\n")) == "200 growing 6"
+    expect outcome(append(0, "X")) == "409 contradiction 6"
+    (followed, waited) =
+      follow_during("from=2&seen=6", () => { expect outcome(finish(6)) == "200 finished 6" })
+
+    expect followed.text_at("status") == "finished" and waited == 5.5s
+
+    expect send_to("second", "offset=6&finish=true", "more\n").status() == 507
+    expect outcome(client("eve").get("/logs/second")) == "200 growing 6"
+    expect outcome(send_to("second", "offset=6&finish=true", "")) == "200 finished 6"
+    expect send_to("new", "offset=0&{both_flags}", "").status() == 507
+
+    power_loss()
+    start([])
+    for id in ["job", "second"] {
+      expect outcome(client("eve").get("/logs/{id}")) == "200 finished 6"
+    }
+
+    expect client("eve").get("/logs/new").status() == 404
+  })
+}
+
 fn hundred_kb() -> Text { "{bar(99)}\n".repeat(1000) }
 
 fn send_finished_logs(count: Int) {

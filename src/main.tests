@@ -1252,6 +1252,59 @@ test "when the disk is full, a log can be finished and a piece repeated, but not
   })
 }
 
+data Write { method: Text, after_id: Text, body: Text }
+
+fn Write.send_to(self, id: Str) -> Reply {
+  client("ann").call(@method, "/logs/{id}{@after_id}", @body)
+}
+
+// A write that adds no bytes to a log that has this output. It may be one to refuse.
+fn any_write_within(output: Str, edit rng: random.Rng) -> Write {
+  end = if rng.below(3) > 0 { output.size } else { rng.below(output.size + 1) }
+  offset = if rng.below(3) > 0 { rng.below(end + 1) } else { end }
+  bytes = "/bytes?offset={offset}&create={rng.below(2) == 0}&finish={rng.below(3) == 0}"
+  match rng.below(12) {
+    0 => Write { method: "DELETE", after_id: "", body: "" }
+    1 => Write { method: "PUT", after_id: "", body: retry_policy }
+    2 | 3 => Write { method: "POST", after_id: "/finish", body: "\{\"size\":{end}}" }
+    4 => Write { method: "POST", after_id: bytes, body: "?".repeat(end - offset) }
+    else => Write { method: "POST", after_id: bytes, body: output[offset..end] }
+  }
+}
+
+fn disk_writes() -> Int { scenarios.main_host().edit_disk(disk => disk.changes_tried) }
+
+test "a write that adds no bytes gets the same answer on a full disk, and its repeats use no room" (
+  seed: u64,
+) with scenarios {
+  set_time_limit(120s)
+  with_server(() => {
+    var rng = random.new(seed)
+    output = any_output(edit rng)
+    for id in ["job", "twin"] {
+      _ = client("ann").put("/logs/{id}", retry_policy)
+      _ = send_to(id, "offset=0", output)
+    }
+
+    writes = List.filled_by(8, _ => any_write_within(output, edit rng))
+    with_room = writes.map(write => write.send_to("twin"))
+    fill_disk(seconds_taken: [0, 3][rng.below(2)])
+    for at, write in writes {
+      reply = write.send_to("job")
+      expect reply.status() == with_room[at].status()
+      expect reply.body == with_room[at].body.replace("twin", "job")
+
+      // Otherwise a runner's retries would use up the reserve that deletes need.
+      before = disk_writes()
+      expect write.send_to("job").body == reply.body and disk_writes() == before
+    }
+
+    power_loss()
+    start([])
+    expect lines().body == client("eve").get("/logs/twin/lines").body
+  })
+}
+
 fn hundred_kb() -> Text { "{bar(99)}\n".repeat(1000) }
 
 fn send_finished_logs(count: Int) {

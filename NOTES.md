@@ -45,6 +45,7 @@ None.
 - The allowance counts a log's own bytes, and not what's stored about each line.
 - There's no quota on a runner's logs, and nothing expires. A log stays until its runner deletes it, and nobody else can, even if that runner has retired.
 - A delete that's cut short leaves the log unreadable, and has to be repeated to free all of its space.
-- When the disk is full, logs can still be read and deleted. Other writes get 507 until deletes have freed enough, unless another program has taken the reserve that the store let go of. Then deletes free nothing, and get 507 too once they've used 1 MB of the journal's own reserve: after about 1,100 logs of 100 KB with short IDs, or under 80 if that program is still writing. Only freeing other space on the disk ends that, and 1 GiB is enough. README.md has the sums.
+- When the disk is full, logs can still be read, finished and deleted, and a piece that adds no bytes to an existing log gets its usual answer. Creating or lengthening a log gets 507 until deletes have freed enough, though the store may take a piece that makes its log drop more than it adds.
+- If another program takes the reserve that the store lets go of on a full disk, deletes free nothing. They get 507 too once they've used 1 MB of the journal's own reserve: after about 1,100 logs of 100 KB with short IDs, or under 80 if that program is still writing. Finishes get 507 from two thirds of the way there. Only freeing other space on the disk ends that, and 1 GiB is enough. README.md has the sums.
 - The `idempotency-key` header is ignored, since offsets do its job.
 - One token's name can have 1,000 followers waiting at once. More get 429.

@@ -106,6 +106,7 @@ pub fn append_last(edit log: JobLog, edit pages: Pages, id: Str, offset: Size, p
   spec end = offset + piece.size
   claim if succeeds { log.status is :finished and log.size == end }
   claim if fails { identical(log, old log) and identical(pages, old pages) }
+  claim if log.size == old log.size { identical(pages, old pages) }
 
   // It's refused as any piece would be, or for ending before the log does.
   claim fails

@@ -1356,18 +1356,24 @@ test "if another program takes the reserve, deletes free nothing and run out, un
   set_time_limit(300s)
   with_server(() => {
     send_finished_logs(1500)
+    for id in ["early", "late"] { _ = send_to(id, "offset=0&create=true", "a\n") }
     fill_disk(seconds_taken: 15)
     expect working_space() == 0
 
     // By README.md, each of these takes about 1,000 bytes of the 1 MB that's left.
     since = checkpoint()
-    statuses = List.filled_by(1499, number => delete_numbered(number))
+    var statuses = List.filled_by(600, number => delete_numbered(number))
+    expect send_to("early", "offset=2&finish=true", "").status() == 200
+    for number in 600..700 { statuses.push(delete_numbered(number)) }
+    expect send_to("late", "offset=2&finish=true", "").status() == 507
+    for number in 700..1499 { statuses.push(delete_numbered(number)) }
+
     deleted = statuses.count(status => status == 204)
     expect 950 <= deleted <= 1050 and statuses[deleted..].all(status => status == 507)
     expect since.was_logged("a flush or a merge failed: the disk is full")
 
     wait(10m)
-    expect create().status() == 507
+    expect create().status() == 507 and send_to("late", "offset=0", "a\n").status() == 200
     for number in [deleted, 1499] { expect text_of("log-{number}") == hundred_kb() }
 
     set_free_bytes(1 << 30)
@@ -1467,6 +1473,21 @@ test "whatever fails, an acknowledged piece is kept and a resend isn't appended 
     power_loss()
     start([])
     expect listing(lines()) == "1:aa\n[2-2]3:cc\n4:ERROR\n5:dd\n[6-7]8:gg\n"
+  })
+}
+
+// A repeat writes nothing itself, so it mustn't be answered before the first one is on the disk.
+test "whatever fails, a last piece is kept if a repeat that raced with it was acknowledged"
+    with scenarios {
+  set_time_limit(120s)
+  with_server(() => {
+    _ = create()
+    replies = simulate(() => tasks.map_index(2, _ => append_with("finish=true", 0, "a\n")))
+    power_loss()
+    start([])
+    stored = outcome(client("eve").get("/logs/job"))
+    expect stored == "200 finished 2"
+      or (stored == "200 growing 0" and replies.all(reply => reply.end is not :status(200)))
   })
 }
 

@@ -71,7 +71,7 @@ fn append(
       return replies.refusal(why, log)
     }
 
-    state.logs.put(id, log)
+    save(edit state, edit tx, id, log)
     http.json_of(if is_new { 201 } else { 200 }, summary(id, log))
   })
 }
@@ -93,9 +93,20 @@ fn finish(runner: Runner, request: Request, id: LogId, stated: Finish) -> Respon
   database.write(request, runner.caller, (state, tx) => {
     var log = own_log(state, tx, id)
     appending.finish(edit log, stated.size) catch why { return replies.refusal(why, log) }
-    state.logs.put(id, log)
+    save(edit state, edit tx, id, log)
     http.json_of(200, summary(id, log))
   })
+}
+
+// Saves a log after a piece or a finish. If it's no longer than it was, that has to work on a full
+// disk. A repeat writes nothing, or retries would use up the reserve that deletes need.
+fn save(edit state: State, edit tx: Tx, id: Str, log: JobLog) {
+  if state.logs.get(id) is some(stored) and stored.size == log.size {
+    if stored.status == log.status { return }
+    tx.allow_when_full()
+  }
+
+  state.logs.put(id, log)
 }
 
 const pages_per_removal = 64
@@ -108,8 +119,10 @@ fn delete(runner: Runner, id: LogId) {
     is_empty = database.change(runner.caller, (state, tx) => {
       var log = error.found(state.logs.get(id))
       access.check_may_change(log, tx)
-      tx.allow_when_full()  // A full disk would otherwise refuse a batch that finds no pages.
       removed = state.pages.remove_range(:under(id), pages_per_removal)
+      if log.status is :deleted and removed.is_empty() { return true }  // A repeat writes nothing.
+
+      tx.allow_when_full()  // A full disk would otherwise refuse a log that has no pages.
       log.delete(removed.sum(((_, stored)) => stored.size()))
       state.logs.put(id, log)
       removed.size < pages_per_removal

@@ -1104,6 +1104,50 @@ test "a search that makes no sense is refused" with scenarios {
   })
 }
 
+// A refusal's status, its `error` and its `field`.
+fn complaint(reply: Reply) -> Text {
+  "{reply.status()} {reply.text_at("error")} {reply.text_at("field")}"
+}
+
+test "a mistyped flag or policy in a query is refused, and creates no log" with scenarios {
+  with_server(() => {
+    expect complaint(append_with("create=true&finsh=true", 0, "a\n")) == "400 unknown_name finsh"
+    expect append_with("create=true&finsh=true", 0, "a\n", "stranger").status() == 401
+    expect client("eve").get("/logs/job").status() == 404
+    expect outcome(append_with("{both_flags}&", 0, "a\n")) == "201 finished 2"
+
+    ann = client("ann")
+    expect complaint(ann.put("/logs/small?allowance=10", `{}`)) == "400 unknown_name allowance"
+    expect ann.put("/logs/small", `{"allowance": 10}`).status() == 201
+  })
+}
+
+test "a mistyped parameter is refused at once, and leaves the log as it was" with scenarios {
+  with_server(() => {
+    _ = append_with("create=true", 0, "a\nERROR b\nc\nDisk\ne\n")
+    ann = client("ann")
+    began = checkpoint().at
+    for (reply, name) in [
+      (lines("from=2&to=3"), "to"),
+      (lines("wait=1"), "wait"),
+      (search("text=disk&ignorecase=true"), "ignorecase"),
+      (search("txt=disk"), "txt"),
+      (ann.get("/logs/job/follow?from=6&seen=19&wiat=0"), "wiat"),
+      (ann.get("/logs/job?x"), "x"),
+      (send_to("job", "ofset=19", "f\n"), "ofset"),
+      (ann.post("/logs/job/finish?x=1", `{"size":19}`), "x"),
+      (ann.delete("/logs/job?dry_run=true"), "dry_run"),
+    ] {
+      expect complaint(reply) == "400 unknown_name {name}"
+    }
+
+    expect checkpoint().at - began < 1000
+    expect outcome(ann.get("/logs/job?")) == "200 growing 19"
+    expect found("&text=disk&&ignore%5Fcase=true") == "4* end 6"
+    expect anonymous().get("/healthz?x=1").status() == 200
+  })
+}
+
 test "a deleted log is gone for good, and its neighbor is untouched" with scenarios {
   with_server(() => {
     ann = client("ann")

@@ -1148,6 +1148,82 @@ test "a mistyped parameter is refused at once, and leaves the log as it was" wit
   })
 }
 
+// A query with every parameter that README.md gives for the route.
+fn whole_query(pattern: Str) -> Str {
+  match pattern {
+    "/logs/:id/bytes" => "offset=0&create=true&finish=true"
+    "/logs/:id/lines" => "from=1&limit=1"
+    "/logs/:id/follow" => "from=1&seen=0&limit=1&wait=0"
+    "/logs/:id/search" => "text=a&ignore_case=true&errors=true&context=1&from=1&limit=1"
+    else => ""
+  }
+}
+
+// Every route but the health check, including any that's added later.
+fn log_routes() -> List<(Text, Text)> {
+  routes = scenarios.served_routes().filter(((_, pattern)) => pattern != "/healthz")
+  expect routes.size >= 8
+  routes
+}
+
+// Calls a route, with a body that would change a growing log that has "a\n".
+fn call_route(name: Str, method: Str, pattern: Str, id: Str, query: Str) -> Reply {
+  body = match (method, pattern) {
+    ("PUT", _) => `{}`
+    ("POST", "/logs/:id/finish") => `{"size":2}`
+    ("POST", _) => "a\nb\n"
+    else => ""
+  }
+
+  client(name).call(method, "{pattern.replace(":id", id)}?{query}", body)
+}
+
+// Some routes take some of these.
+const parameter_names: List<Text> = [
+  "offset", "create", "finish", "from", "limit", "seen", "wait", "text", "ignore_case", "errors",
+  "context", "id", "size", "allowance", "FROM", "from[]", "from ", "a&b=c", "é", "\"\n",
+]
+
+test "every route refuses a parameter that it doesn't take, after the caller and before the log" (
+  seed: u64,
+) with scenarios {
+  with_server(() => {
+    var rng = random.new(seed)
+    _ = append_with("create=true", 0, "a\n")
+    wait(1m)
+    before = disk_writes()
+    for (method, pattern) in log_routes() {
+      var parts = whole_query(pattern).split('&').map(part => "{part}")
+      others = parameter_names.filter(name => not parts.any(part => part.starts_with("{name}=")))
+      name = others[rng.below(others.size)]
+      parts.insert(rng.below(parts.size + 1), name.percent_encode() + ["", "=", "=1"][rng.below(3)])
+
+      id = ["job", "unused"][rng.below(2)]
+      for caller in ["stranger", "eve", "bo", "ann"] {
+        reply = call_route(caller, method, pattern, id, parts.join("&"))
+        if caller == "stranger" {
+          expect reply.status() == 401
+        } else if caller == "eve" and method != "GET" {
+          expect reply.status() == 403
+        } else {
+          expect complaint(reply) == "400 unknown_name {name}"
+        }
+      }
+    }
+
+    expect disk_writes() == before
+  })
+}
+
+test "every route takes all of its own parameters" with scenarios {
+  with_server(() => {
+    for at, (method, pattern) in log_routes() {
+      _ = send_to("log-{at}", "offset=0&create=true", "a\n")
+      expect call_route("ann", method, pattern, "log-{at}", whole_query(pattern)).status() < 300
+    }
+  })
+}
+
 test "a deleted log is gone for good, and its neighbor is untouched" with scenarios {
   with_server(() => {
     ann = client("ann")

@@ -19,6 +19,7 @@ None.
 13. A log that uses neither `ignore_markers` nor `context_after` keeps just what it did before there were such fields.
 14. A log that I send with `create=true` or `finish=true` reads just as it would if I'd sent it with the separate calls.
 15. A full disk never costs me an acknowledged byte of a log that I didn't delete, and once there's room again, writes work without a restart.
+16. A request with a parameter that its route doesn't take is refused, and changes nothing.
 
 ## Other rules
 - Only `\n` ends a line. A `\r` is an ordinary byte, so a progress bar is one long line.
@@ -35,6 +36,7 @@ None.
 - `create=true` makes a log only under an ID that was never used. A deleted log's ID gets 410 (rule 10).
 - A piece that's refused neither creates nor finishes its log (rule 3). So `create=true` on a new ID, with an offset above 0, gets 409 `ahead` with `size` 0, and the ID stays free.
 - With `finish=true`, a piece that ends before the log does gets 409 `wrong_size`, even if the log is finished, unless it's a `contradiction`. A repeat that ends where the log does finishes it.
+- An unknown parameter is refused after the 401 and a reader's 403, and before the other parameters, the body's contents or the log are looked at. A bare `?` or a spare `&` names nothing, and `/healthz` ignores its query.
 - A piece's flags are checked with its offset, so a bad one gets 400 even for an unknown log or an encoded piece.
 - A piece's `Content-Encoding` is read as a finish's is: an empty one, or a list of just `identity`, names no coding. The 415 comes before the log is looked up.
 - Asking for a line that was dropped returns the whole of its gap, which may start at lines that the reader has already seen. A gap that ends in an unfinished line is sent again as it grows.

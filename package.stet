@@ -8,3 +8,5 @@ limits src/main.stet
   may edit ($DATA or data) including $MORE_DATA
   // So no change is let off the proofs in `State.rules`.
   nobody may use saved_state.Tx.skip_proof
+  // So every route takes a caller from src/access.stet, which refuses unknown query parameters.
+  only src/access may use http.SignedIn.admit, verbs.HasRole.admit

@@ -8,11 +8,29 @@ import server/http
 import server/saved_state { Tx }
 import server/verbs
 import ./job_log { JobLog }
+import ./parameters
 
 const reader_role = 0
 const runner_role = 1
 
-pub type Runner = verbs.HasRole<Text, runner_role>
+// The caller of a route whose query is a Q. A request with any other parameter is refused once its
+// token and role have passed, and before the route reads anything.
+pub check Caller<Q, least_role> { pub caller: http.SignedIn<Text> }
+
+pub Caller<Q: http.Query, least_role> is verbs.Caller<Text> {
+  checks = []
+  role = least_role
+  never_refuses = true
+
+  fn enter(_by: http.SignedIn<Text>, request: http.Request) { parameters.check_names<Q>(request) }
+
+  fn admit(take by: http.SignedIn<Text>, _given: (), edit _tx: verbs.NoDatabase) -> Self {
+    Caller { caller: by }
+  }
+}
+
+pub type Reader<Q> = Caller<Q, reader_role>
+pub type Runner<Q> = Caller<Q, runner_role>
 
 pub type Tokens { runners: config.Tokens, readers: config.Tokens }
 

@@ -1,12 +1,14 @@
 // The routes that read logs.
 import error
-import server/http { Request, SignedIn }
+import server/http { Request }
 import server/store
 import server/updates
 import server/verbs { Verbs }
+import ./access { Reader }
 import ./flag { Flag }
 import ./job_log { JobLog, LogId }
 import ./page { LineNumber }
+import ./parameters { NoQuery }
 import ./policy { ContextLines }
 import ./reading { Limits }
 import ./replies { Found, Lines, Summary }
@@ -20,7 +22,7 @@ pub fn add_routes(edit router: http.Router<Text>) {
   router.stream("GET /logs/:id/follow", follow)
 }
 
-fn show(_: SignedIn<Text>, request: Request, id: LogId) -> Summary {
+fn show(_: Reader<NoQuery>, request: Request, id: LogId) -> Summary {
   database.read(request, state => replies.summary(id, state.log(id)))
 }
 
@@ -35,11 +37,13 @@ fn Range.first_line(self, log: JobLog) -> LineNumber {
   if @from > 0 { @from } else { max(log.line_count() + 1 + @from, 1) }
 }
 
-fn show_lines(_: SignedIn<Text>, request: Request, id: LogId, range: Range) -> Lines {
+fn show_lines(_: Reader<Range>, request: Request, id: LogId, range: Range) -> Lines {
   database.read(request, state => read_lines(state, id, range))
 }
 
 data Sought {
+  from: Start = 1,
+  limit: EntryLimit = default_limit,
   text: Phrase? = none,
   ignore_case: Flag = "false",
   errors: Flag = "false",
@@ -57,8 +61,9 @@ fn Sought.to_query(self) -> Query {
   Query { text: @text, ignores_case: @ignore_case == "true", only_errors, context: @context }
 }
 
-fn search(_: SignedIn<Text>, request: Request, id: LogId, range: Range, sought: Sought) -> Found {
+fn search(_: Reader<Sought>, request: Request, id: LogId, sought: Sought) -> Found {
   query = sought.to_query()
+  range = Range { from: sought.from, limit: sought.limit }
   limits = Limits { entries: range.limit }
   database.read(request, state => {
     log = state.log(id)
@@ -80,7 +85,7 @@ data Following is http.Query {
 const max_followers_per_token = 1000
 
 fn follow(
-  caller: SignedIn<Text>,
+  reader: Reader<Following>,
   edit out: http.Stream,
   request: Request,
   id: LogId,
@@ -91,7 +96,7 @@ fn follow(
     max_per_caller: max_followers_per_token,
   }
 
-  _ = updates.long_poll(request, caller.id, options, edit out, () => {
+  _ = updates.long_poll(request, reader.caller.id, options, edit out, () => {
     store.read_state(database.state(), state => state.log(id).has_news(asked.from, asked.seen))
   })
 

@@ -8,6 +8,7 @@ import ./access { Runner }
 import ./appending { Refusal }
 import ./flag { Flag }
 import ./job_log { JobLog, LogId }
+import ./parameters { NoQuery }
 import ./policy { Wanted }
 import ./replies { summary }
 import ./state { database, State }
@@ -23,7 +24,7 @@ pub fn add_routes(edit router: http.Router<Text>) {
   })
 }
 
-fn create(runner: Runner, request: Request, id: LogId, wanted: Wanted) -> Response {
+fn create(runner: Runner<NoQuery>, request: Request, id: LogId, wanted: Wanted) -> Response {
   chosen = wanted.to_policy()
   database.write(request, runner.caller, (state, tx) => {
     if state.logs.has(id) {
@@ -45,7 +46,7 @@ data Sending { offset: Size, create: Flag = "false", finish: Flag = "false" }
 Sending is http.Query { null_is_none = false }  // So an empty flag is refused.
 
 fn append(
-  runner: Runner,
+  runner: Runner<Sending>,
   request: Request,
   id: LogId,
   asked: Sending,
@@ -89,7 +90,7 @@ fn check_not_encoded(request: Request) {
 
 data Finish is Json { size: Size }
 
-fn finish(runner: Runner, request: Request, id: LogId, stated: Finish) -> Response {
+fn finish(runner: Runner<NoQuery>, request: Request, id: LogId, stated: Finish) -> Response {
   database.write(request, runner.caller, (state, tx) => {
     var log = own_log(state, tx, id)
     appending.finish(edit log, stated.size) catch why { return replies.refusal(why, log) }
@@ -114,7 +115,7 @@ const pages_per_removal = 64
 // A log's row outlasts it, so that its id is never used again, and a late piece can't land in
 // another job's log. Its pages go a few at a time, so as not to hold up other runners. If that's
 // cut short, the log is already unreadable, and a repeat removes the rest.
-fn delete(runner: Runner, id: LogId) {
+fn delete(runner: Runner<NoQuery>, id: LogId) {
   loop {
     is_empty = database.change(runner.caller, (state, tx) => {
       var log = error.found(state.logs.get(id))

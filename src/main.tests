@@ -51,7 +51,7 @@ test "a policy or an id that makes no sense is refused" with scenarios {
     expect create(`{"allowance":0}`).status() == 400
     expect create(`{"allowance":33554433}`).status() == 400
     expect create(`{"allowance":100,"opening_bytes":76}`).status() == 400
-    expect client("ann").put("/logs/a%20b", `{}`).status() == 404
+    expect client("ann").put("/logs/a%20b", `{}`).status() == 400
     expect create(`{"allowance":100,"opening_bytes":75}`).status() == 201
   })
 }
@@ -1220,6 +1220,35 @@ test "every route takes all of its own parameters" with scenarios {
     for at, (method, pattern) in log_routes() {
       _ = send_to("log-{at}", "offset=0&create=true", "a\n")
       expect call_route("ann", method, pattern, "log-{at}", whole_query(pattern)).status() < 300
+    }
+  })
+}
+
+test "a bad id is refused with what an id may be, and a good one that's unused isn't found"
+    with scenarios {
+  with_server(() => {
+    ann = client("ann")
+    for id in ["build:42", "a%20b", "%C3%A9", bar(201)] {
+      for reply in [
+        ann.put("/logs/{id}", `{}`),
+        send_to(id, "offset=0&create=true", "a\n"),
+        ann.get("/logs/{id}"),
+      ] {
+        expect complaint(reply) == "400 bad_request id"
+        expect reply.text_at("message") == "id: must be 1 to 200 ASCII letters, digits, -, _ or ."
+      }
+    }
+
+    expect ann.put("/logs/{bar(200)}", `{}`).status() == 201
+    expect ann.get("/logs/unused").status() == 404
+    for (path, why) in [
+      ("/logs/a%2Fb", "odd_path"),
+      ("/logs/..", "odd_path"),
+      ("/logs/a%00", "odd_path"),
+      ("/logs/", "no_route"),
+      ("/logs/build:42/nothing", "no_route"),
+    ] {
+      expect ann.get(path).text_at("error") == why
     }
   })
 }

@@ -1253,6 +1253,38 @@ test "a bad id is refused with what an id may be, and a good one that's unused i
   })
 }
 
+// An id that's valid, or is spoiled by its length or by one character. Those that make a path odd
+// are in the test above.
+fn any_id(is_valid: Bool, edit rng: random.Rng) -> Text {
+  allowed = "azAZ09-_."
+  var parts = List.filled_by(rng.below(200), _ => "{Char(allowed[rng.below(allowed.size)])}")
+  others: List<Text> = [bar(201 - parts.size), bar(3000), "é", "日"]
+    + " !\"#$%&'()*+,:<=>?@[]^`\{|}~".char_list().map(other => "{other}")
+  parts.insert(0, "x")
+  if not is_valid {
+    parts[rng.below(parts.size)] += others[rng.below(others.size)]
+  }
+
+  parts.join("").percent_encode()
+}
+
+test "every route refuses a bad id, and no other, after it has checked the caller" (seed: u64)
+    with scenarios {
+  with_server(() => {
+    var rng = random.new(seed)
+    for (method, pattern) in log_routes() {
+      (good, bad) = (any_id(true, edit rng), any_id(false, edit rng))
+      query = whole_query(pattern)
+      expect call_route("ann", method, pattern, good, query).status() != 400
+      expect complaint(call_route("ann", method, pattern, bad, query)) == "400 bad_request id"
+      expect call_route("stranger", method, pattern, bad, query).status() == 401
+
+      as_reader = call_route("eve", method, pattern, bad, query)
+      expect as_reader.status() == if method == "GET" { 400 } else { 403 }
+    }
+  })
+}
+
 test "a deleted log is gone for good, and its neighbor is untouched" with scenarios {
   with_server(() => {
     ann = client("ann")

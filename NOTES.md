@@ -37,6 +37,7 @@ None.
 - A piece that's refused neither creates nor finishes its log (rule 3). So `create=true` on a new ID, with an offset above 0, gets 409 `ahead` with `size` 0, and the ID stays free.
 - With `finish=true`, a piece that ends before the log does gets 409 `wrong_size`, even if the log is finished, unless it's a `contradiction`. A repeat that ends where the log does finishes it.
 - An unknown parameter is refused after the 401 and a reader's 403, and before the other parameters, the body's contents or the log are looked at. A bare `?` or a spare `&` names nothing, and `/healthz` ignores its query.
+- A bad ID is refused after the 401, a reader's 403 and an unknown parameter. A path that never reaches a route is refused first: with `odd_path` or `no_route`, with `bad_http` if it doesn't decode to UTF-8, or with 414 if it's over 4,096 bytes.
 - A piece's flags are checked with its offset, so a bad one gets 400 even for an unknown log or an encoded piece.
 - A piece's `Content-Encoding` is read as a finish's is: an empty one, or a list of just `identity`, names no coding. The 415 comes before the log is looked up.
 - Asking for a line that was dropped returns the whole of its gap, which may start at lines that the reader has already seen. A gap that ends in an unfinished line is sent again as it grows.

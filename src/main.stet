@@ -9,6 +9,7 @@ import server/saved_state
 import server/saved_state_disk
 import ./access
 import ./reader_routes
+import ./replies
 import ./runner_routes
 import ./state { database }
 
@@ -46,7 +47,7 @@ fn main() {
         port,
         http_config,
         request => tokens.sign_in(request),
-        http.coded_errors,
+        replies.failure,
         add_routes,
         store: database.upkeep(),
       )

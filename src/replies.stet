@@ -1,7 +1,8 @@
 // What clients are sent. These types are apart from the stored ones, so that a new stored field
 // isn't sent by accident.
+import error
 import json { Json }
-import server/http { Response }
+import server/http { Request, Response }
 import ./appending { Refusal }
 import ./job_log { JobLog, Status }
 import ./policy { Policy }
@@ -39,6 +40,17 @@ data Refused is Json { error: Text, message: Text, size: Int }
 
 pub fn refusal(why: Refusal, log: JobLog) -> Response {
   http.json(409, json.encode(Refused { error: why.name, message: why.message, size: log.size }))
+}
+
+// The reply to any failure. The library gives 404 for an id that isn't a `LogId`, which wouldn't
+// tell a runner what to change.
+pub fn failure(request: Request, why: error.Error) -> Response {
+  if http.refusal_of(why) is some(:bad_param) and error.field_of(why) == "id" {
+    bad_id = error.bad_request("must be 1 to 200 ASCII letters, digits, -, _ or .")
+    return http.coded_errors(request, error.with_field(bad_id, "id"))
+  }
+
+  http.coded_errors(request, why)
 }
 
 // `seen` is how far the entries reach. That's less than `size` if they stopped at a limit.

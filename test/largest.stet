@@ -6,8 +6,8 @@ import settings
 import web
 
 const token = "0123456789abcdef-runner"
-const max_piece = 1 << 20
-const max_allowance = 32 << 20
+pub const max_piece = 1 << 20
+pub const max_allowance = 32 << 20
 
 data Entry {
   kind: Text,
@@ -23,19 +23,22 @@ data Entry {
 Entry is Json { kind as "type" }
 data Lines is Json { entries: List<Entry>, size: Int }
 data Found is Json { entries: List<Entry>, more: Bool, next: Int }
-data Summary is Json { status: Text, size: Int, lines: Int, error_lines: Int, kept_bytes: Int }
+pub data Summary is Json { status: Text, size: Int, lines: Int, error_lines: Int, kept_bytes: Int }
 
-fn check(holds: Bool, what: Str) {
+pub fn check(holds: Bool, what: Str) {
   if not holds { panic("expected that {what}") }
 }
 
 // Starts the server, and waits until it says that it's ready.
-fn start() -> exec.Child {
+pub fn start() -> exec.Child {
   program = settings.program("PROGRAM") else panic("PROGRAM isn't set")
   options = exec.Start {
     output: :pipe,
     error: :inherit,
-    env: [exec.Variable { name: "RUNNER_TOKENS", value: "runner:{token}" }],
+    env: [
+      exec.Variable { name: "RUNNER_TOKENS", value: "runner:{token}" },
+      exec.Variable { name: "STET_MEMORY", value: "2G" },  // what README.md asks for
+    ],
     overrides: exec.any_environment(),
   }
 
@@ -44,20 +47,20 @@ fn start() -> exec.Child {
   server
 }
 
-fn create(api: web.Client, id: Str, policy: Str) {
+pub fn create(api: web.Client, id: Str, policy: Str) {
   _ = api.request("/logs/{id}", web.Request {
     method: "PUT",
     body: :bytes("application/json", policy),
   })
 }
 
-fn append(api: web.Client, id: Str, offset: Int, piece: [u8]) -> Summary {
+pub fn append(api: web.Client, id: Str, offset: Int, piece: [u8]) -> Summary {
   reply = api.post("/logs/{id}/bytes?offset={offset}", :bytes("application/octet-stream", piece))
   json.decode<Summary>(reply.body)
 }
 
 // Sends `output` in the largest pieces, and resends each of them.
-fn send_all(api: web.Client, id: Str, output: [u8]) -> Summary {
+pub fn send_all(api: web.Client, id: Str, output: [u8]) -> Summary {
   for offset in 0..output.size by max_piece {
     for _ in 0..2 {
       _ = append(api, id, offset, output[offset..].first_items(max_piece))
@@ -217,14 +220,13 @@ fn try_one_call(api: web.Client) {
   }
 }
 
-fn main() {
+pub fn runner_client() -> web.Client {
   url = settings.url("URL") else panic("URL isn't set")
-  api = web.Client {
-    site: web.site(url),
-    auth: web.bearer_from_secret(copy token, url),
-    timeout: 60s,
-  }
+  web.Client { site: web.site(url), auth: web.bearer_from_secret(copy token, url), timeout: 60s }
+}
 
+fn main() {
+  api = runner_client()
   var server = start()
   send_long_build(api)
 

@@ -1,7 +1,8 @@
 # Notes
 
 ## Open questions about the spec
-None.
+- Is it enough that a runner can get any bytes in by halving a piece? No amount of memory takes every valid piece whole: the costliest rewrites 33 million lines, which took over 8 GiB and 30 s, and the store gives up on so long a change if another runner is waiting. Taking it would need another way to store passages. For now, a piece that rewrites over 4 million lines may get `over_memory`.
+- Is it enough that finishes stop a little before deletes do, once another program has taken the store's reserve (below)? The store keeps the last of its room for changes that remove bytes, and has no setting for that.
 
 ## What must always hold
 1. A line that I can read has the number and the bytes that it had in my job's output.

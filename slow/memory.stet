@@ -2,7 +2,6 @@
 // minutes, so the gate doesn't run it. After `stet build`, and with no folder at DATA, run:
 //
 //     PROGRAM=tmp/main DATA=tmp/slow PORT=8095 URL=http://127.0.0.1:8095 stet run slow/memory.stet
-import error
 import exec
 import web
 import /test/largest { append, check, create, max_allowance, max_piece, send_all }
@@ -53,14 +52,13 @@ fn try_halving(api: web.Client) {
 
 // Returns how many parts it took.
 fn send_in_halves(api: web.Client, offset: Int, piece: [u8]) -> Int {
-  _ = append(api, "halved", offset, piece) catch error.Error { status: 413, .. } {
-    half = piece.size / 2
-    check(half > 0, "one byte is always taken")
-    return send_in_halves(api, offset, piece[..half])
-      + send_in_halves(api, offset + half, piece[half..])
-  }
+  call = web.Request { method: "POST", body: :bytes("application/octet-stream", piece) }
+  :response(reply) = api.send("/logs/halved/bytes?offset={offset}", call) else panic("no reply")
+  if reply.status == 200 { return 1 }
 
-  1
+  check(reply.body.contains("over_memory") and piece.size > 1, "a smaller piece may be taken")
+  half = piece.size / 2
+  send_in_halves(api, offset, piece[..half]) + send_in_halves(api, offset + half, piece[half..])
 }
 
 fn main() {

@@ -37,8 +37,8 @@ fn main() {
   // Check the settings first, since opening the data may upgrade it, and that can't be undone.
   http_config.validate(host)
 
-  // A stored response would hide how a log has grown since, so idempotency keys are ignored. The
-  // largest change pins a whole allowance, and stores a million lines as well.
+  // A stored response would hide how a log has grown since, so idempotency keys are ignored. One
+  // change can pin a whole allowance, and store a million lines as well.
   options = saved_state.Options { idempotency_key_ttl: 0s, max_change_bytes: 256 << 20 }
   with saved_state.Store = saved_state_disk.open(database, options) {
     cores.each(config.core_count(port), _ => {

@@ -15,11 +15,15 @@ import ./state { database, State }
 
 const max_piece_bytes = 1 << 20
 
+// This is enough for a piece to rewrite 4 million lines. With much more, it would hold up the other
+// runners until the store gave up on it, so the runner has to send a costlier one in parts.
+const max_piece_memory = 512 << 20
+
 pub fn add_routes(edit router: http.Router<Text>) {
   router.write("PUT /logs/:id", create)
   router.write("POST /logs/:id/finish", finish)
   router.write("DELETE /logs/:id", delete)
-  router.with(http.Options { max_body: max_piece_bytes }, group => {
+  router.with(http.Options { max_body: max_piece_bytes, memory: max_piece_memory }, group => {
     group.write("POST /logs/:id/bytes", append)
   })
 }

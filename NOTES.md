@@ -2,7 +2,7 @@
 
 ## Open questions about the spec
 - Is it enough that a runner can get any bytes in by halving a piece? No amount of memory takes every valid piece whole: the costliest rewrites 33 million lines, which took over 8 GiB and 30 s, and the store gives up on so long a change if another runner is waiting. Taking it would need another way to store passages. For now, a piece that rewrites over 4 million lines may get `over_memory`.
-- Is it enough that finishes stop a little before deletes do, once another program has taken the store's reserve (below)? The store keeps the last of its room for changes that remove bytes, and has no setting for that.
+- Is it enough that finishes stop before deletes do, once another program has taken the store's reserve (below)? The store keeps the last of its room for changes that remove bytes, and has no setting for that.
 
 ## What must always hold
 1. A line that I can read has the number and the bytes that it had in my job's output.
@@ -50,6 +50,6 @@
 - There's no quota on a runner's logs, and nothing expires. A log stays until its runner deletes it, and nobody else can, even if that runner has retired.
 - A delete that's cut short leaves the log unreadable, and has to be repeated to free all of its space.
 - When the disk is full, logs can still be read, finished and deleted, and a piece that adds no bytes to an existing log gets its usual answer. Creating or lengthening a log gets 507 until deletes have freed enough, though the store may take a piece that makes its log drop more than it adds.
-- If another program takes the reserve that the store lets go of on a full disk, deletes free nothing. They get 507 too once they've used 1 MB of the journal's own reserve: after about 1,100 logs of 100 KB with short IDs, or under 80 if that program is still writing. Finishes get 507 from two thirds of the way there. Only freeing other space on the disk ends that, and 1 GiB is enough. README.md has the sums.
+- If another program takes the reserve that the store lets go of on a full disk, deletes free nothing. They get 507 too once they've used 1 MB of the journal's own reserve: after 1,100 to 1,250 logs of 100 KB with short IDs, or under 80 if that program is still writing. Finishes get 507 from two thirds of the way there. Only freeing other space on the disk ends that, and 1 GiB is enough. README.md has the sums.
 - The `idempotency-key` header is ignored, since offsets do its job.
 - One token's name can have 1,000 followers waiting at once. More get 429.

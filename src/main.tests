@@ -1,5 +1,4 @@
 // These tests run the real server on a simulated network, disk and clock.
-import codec
 import error
 import json
 import random
@@ -10,12 +9,17 @@ import server/scenarios {
   Reply, TestClient, anonymous, as_user, checkpoint, kill, power_loss, set_disk_fault, start, wait,
 }
 import server/store
+import ./scenes/calls {
+  append, both_flags, client, complaint, create, create_with_pages, disk_writes, encoder, finish,
+  follow_during, found, lines, listing, outcome, piece_sizes, search, send,
+}
+import ./scenes/samples { any_output, bar, gzipped_hello, retry_output, retry_policy, short_lines }
 
-fn token_of(name: Str) -> Text { "{name}-0123456789abcdef" }
+pub fn token_of(name: Str) -> Text { "{name}-0123456789abcdef" }
 
-fn with_server(scene: fn()) { with_server_on([], scene) }
+pub fn with_server(scene: fn()) { with_server_on([], scene) }
 
-fn with_server_on(files: [(Str, [u8])], scene: fn()) {
+pub fn with_server_on(files: [(Str, [u8])], scene: fn()) {
   runners = "RUNNER_TOKENS=ann:{token_of("ann")},bo:{token_of("bo")}"
   scenarios.run(
     main,
@@ -24,13 +28,6 @@ fn with_server_on(files: [(Str, [u8])], scene: fn()) {
     scene,
   )
 }
-
-// Ann and Bo are runners, and Eve is a reader.
-fn client(name: Str) -> TestClient {
-  as_user(name).with_header("authorization", "Bearer {token_of(name)}")
-}
-
-fn create(policy: Str = "\{}") -> Reply { client("ann").put("/logs/job", policy) }
 
 test "creating a log is safe to repeat, even after a crash" with scenarios {
   with_server(() => {
@@ -66,10 +63,6 @@ test "only a runner creates a log, and no other runner takes it over" with scena
   })
 }
 
-fn append(offset: Int, piece: [u8]) -> Reply {
-  client("ann").call_with_bytes("POST", "/logs/job/bytes?offset={offset}", piece)
-}
-
 test "a resent piece is appended once, even if it's cut differently" with scenarios {
   with_server(() => {
     _ = create()
@@ -103,25 +96,15 @@ test "a piece that contradicts the log or leaves a hole is refused, with the siz
   })
 }
 
-fn append_encoded(encoding: Str, offset: Int, piece: [u8]) -> Reply {
-  client("ann")
-    .with_header("content-encoding", encoding)
-    .call_with_bytes("POST", "/logs/job/bytes?offset={offset}", piece)
-}
-
-fn gzipped_hello() -> List<u8> {
-  codec.from_hex("1f8b0800000000000203cb48cdc9c9e7020020303a3606000000") else panic("it's hex")
-}
-
 test "a compressed piece is refused, so that the plain one can follow" with scenarios {
   with_server(() => {
     _ = create()
-    refused = append_encoded("gzip", 0, gzipped_hello())
+    refused = append(0, gzipped_hello(), by: encoder("gzip"))
     expect refused.status() == 415 and refused.text_at("error") == "bad_type"
-    expect append_encoded("br", 0, "hello\n").status() == 415
+    expect append(0, "hello\n", by: encoder("br")).status() == 415
     expect append(0, "").int_at("size") == 0
 
-    expect append_encoded("Identity", 0, "hello\n").int_at("size") == 6
+    expect append(0, "hello\n", by: encoder("Identity")).int_at("size") == 6
 
     // Only the header counts, and not what the bytes look like.
     expect append(6, gzipped_hello()).int_at("size") == 32
@@ -141,8 +124,8 @@ test "whatever a piece's offset, it's taken just if it names no coding, as with 
     _ = append(0, "a\n")
     for at, encoding in encodings {
       is_plain = at < 4
-      runner = client("ann").with_header("content-encoding", encoding)
-      finished = runner.with_header("content-type", "application/json")
+      finished = encoder(encoding)
+        .with_header("content-type", "application/json")
         .call_with_bytes("POST", "/logs/job/finish", gzipped_hello())
       expect finished.status() == if is_plain { 400 } else { 415 }
 
@@ -155,7 +138,7 @@ test "whatever a piece's offset, it's taken just if it names no coding, as with 
         (size + 1, "c", 409),
         (size, "d\n", 200),
       ] {
-        reply = append_encoded(encoding, offset, piece)
+        reply = append(offset, piece, by: encoder(encoding))
         expect if is_plain { reply.status() == status } else { reply.body == finished.body }
       }
 
@@ -205,23 +188,6 @@ test "of pieces sent to one offset at once, those that agree with the first are 
     expect (statuses == [200, 200, 409] and size == 5)
       or (statuses == [409, 409, 200] and size == 6)
   })
-}
-
-fn lines(query: Str = "") -> Reply { client("eve").get("/logs/job/lines?{query}") }
-
-// The reply's lines, each after its number, and its gaps, in brackets.
-fn listing(reply: Reply) -> Text {
-  var shown = ""
-  for at in 0..reply.int_at("entries.size") {
-    entry = "entries.{at}"
-    if reply.text_at("{entry}.type") == "gap" {
-      shown.add("[{reply.int_at("{entry}.first_line")}-{reply.int_at("{entry}.last_line")}]")
-    } else {
-      shown.add("{reply.int_at("{entry}.number")}:{reply.text_at("{entry}.text")}")
-    }
-  }
-
-  shown
 }
 
 test "lines are served by number, or counted from the end" with scenarios {
@@ -292,8 +258,6 @@ test "any token reads a log, and nobody else does" with scenarios {
   })
 }
 
-fn finish(size: Int) -> Reply { client("ann").post("/logs/job/finish", "\{\"size\":{size}}") }
-
 test "a log is finished at the size that its runner states, and then takes only repeats"
     with scenarios {
   with_server(() => {
@@ -312,22 +276,6 @@ test "a log is finished at the size that its runner states, and then takes only 
     expect listing(read) == "1:one\n2:two" and read.json_at("entries.1.is_complete") == "true"
     expect read.int_at("next") == 3
   })
-}
-
-// Follows the log, and calls `act` 5.5 s in, between two of the poll's own checks. Returns the
-// reply and how long it took, to a tenth of a second.
-fn follow_during(query: Str, act: concurrent fn()) -> (Reply, Duration) {
-  began = checkpoint().at
-  tasks.all(
-    () => {
-      reply = client("eve").get("/logs/job/follow?{query}")
-      (reply, 100ms * ((checkpoint().at - began) / 100))
-    },
-    () => {
-      wait(5.5s)
-      act()
-    },
-  ).0
 }
 
 test "a follower waits for new bytes, even within a line, or for the finish" with scenarios {
@@ -359,16 +307,6 @@ test "a follower who is behind doesn't wait, and a repeated piece wakes nobody" 
   })
 }
 
-fn append_with(flags: Str, offset: Int, piece: [u8], runner: Str = "ann") -> Reply {
-  client(runner).call_with_bytes("POST", "/logs/job/bytes?offset={offset}&{flags}", piece)
-}
-
-// A write's HTTP status, then the log's status or the reason for a 409, and the log's size.
-fn outcome(reply: Reply) -> Text {
-  word = reply.text_at(if reply.status() == 409 { "error" } else { "status" })
-  "{reply.status()} {word} {reply.int_at("size")}"
-}
-
 test "a last piece finishes the log, whether it's new, a repeat or empty, and is safe to resend"
     with scenarios {
   (stored, offset) = each((4, 4), (6, 4), (7, 4), (7, 7))
@@ -377,12 +315,12 @@ test "a last piece finishes the log, whether it's new, a repeat or empty, and is
     _ = create()
     _ = append(0, output[..stored])
     for _ in 0..2 {
-      expect outcome(append_with("finish=true", offset, output[offset..])) == "200 finished 7"
+      expect outcome(append(offset, output[offset..], "finish=true")) == "200 finished 7"
     }
 
     read = lines()
     expect listing(read) == "1:one\n2:two" and read.json_at("entries.1.is_complete") == "true"
-    expect outcome(append_with("finish=true", 4, "two\n")) == "409 finished 7"
+    expect outcome(append(4, "two\n", "finish=true")) == "409 finished 7"
     expect lines().body == read.body
   })
 }
@@ -403,11 +341,11 @@ test "a last piece that's refused, as for ending before the log does, changes no
       (4, "twX", "contradiction"),
       (8, "", "ahead"),
     ] {
-      expect outcome(append_with("finish=true", offset, piece)) == "409 {why} 7"
+      expect outcome(append(offset, piece, "finish=true")) == "409 {why} 7"
     }
 
     for name in ["bo", "eve"] {
-      expect append_with("finish=true", 7, "", name).status() == 403
+      expect append(7, "", "finish=true", by: client(name)).status() == 403
     }
 
     expect lines().body == before.body
@@ -420,20 +358,18 @@ test "a follower hears of a last piece at once, even an empty one" with scenario
     _ = create()
     _ = append(0, "a\n")
     (last, waited) = follow_during("from=2&seen=2", () => {
-      expect append_with("finish=true", 2, piece).status() == 200
+      expect append(2, piece, "finish=true").status() == 200
     })
 
     expect listing(last) == expected and last.text_at("status") == "finished" and waited == 5.5s
   })
 }
 
-const both_flags = "create=true&finish=true"
-
 test "a short job's log is sent in one call, which is safe to repeat, even after a crash"
     with scenarios {
   output = "start\nERROR: no disk\nexit 1"
   with_server(() => {
-    sent = append_with(both_flags, 0, output)
+    sent = append(0, output, both_flags)
     expect outcome(sent) == "201 finished 27" and sent.text_at("runner") == "ann"
     expect ["lines", "error_lines", "kept_bytes"].map(name => sent.int_at(name)) == [3, 1, 27]
     expect sent.json_at("policy") == client("ann").put("/logs/other", `{}`).json_at("policy")
@@ -446,24 +382,24 @@ test "a short job's log is sent in one call, which is safe to repeat, even after
     start([])
     expect client("eve").get("/logs/job").body == sent.body and lines().body == read.body
 
-    again = append_with(both_flags, 0, output)
+    again = append(0, output, both_flags)
     expect again.status() == 200 and again.body == sent.body and lines().body == read.body
   })
 }
 
 test "a job that printed nothing is sent in one call too" with scenarios {
   with_server(() => {
-    sent = append_with(both_flags, 0, "")
+    sent = append(0, "", both_flags)
     expect outcome(sent) == "201 finished 0" and sent.int_at("lines") == 0
-    expect outcome(append_with(both_flags, 0, "")) == "200 finished 0"
-    expect outcome(append_with("create=true", 0, "a\n")) == "409 finished 0"
+    expect outcome(append(0, "", both_flags)) == "200 finished 0"
+    expect outcome(append(0, "a\n", "create=true")) == "409 finished 0"
   })
 }
 
 test "every piece may ask to create its log, and the separate calls still work" with scenarios {
   with_server(() => {
-    expect outcome(append_with("create=true", 0, "a\n")) == "201 growing 2"
-    expect outcome(append_with("create=true", 2, "b\n")) == "200 growing 4"
+    expect outcome(append(0, "a\n", "create=true")) == "201 growing 2"
+    expect outcome(append(2, "b\n", "create=true")) == "200 growing 4"
     expect outcome(create()) == "200 growing 4"
     expect create(`{"allowance":48}`).text_at("error") == "other_policy"
     expect outcome(finish(4)) == "200 finished 4"
@@ -478,7 +414,7 @@ test "a log that's already there keeps its policy, and is trimmed by its last pi
     var piece = "ERROR: no disk\n"
     for number in 4..=30 { piece.add("{number}\n") }
 
-    sent = append_with(both_flags, 12, piece)
+    sent = append(12, piece, both_flags)
     expect outcome(sent) == "200 finished 102"
     expect ["lines", "kept_bytes", "policy.allowance"].map(it => sent.int_at(it)) == [32, 47, 48]
     expect listing(lines()).replace("\n", " ")
@@ -489,17 +425,12 @@ test "a log that's already there keeps its policy, and is trimmed by its last pi
 test "a piece that's refused creates no log" with scenarios {
   flags = each("create=true", both_flags)
   with_server(() => {
-    for piece in ["", "b\n"] {
-      expect outcome(append_with(flags, 2, piece)) == "409 ahead 0"
-    }
+    for piece in ["", "b\n"] { expect outcome(append(2, piece, flags)) == "409 ahead 0" }
 
-    expect append_with(flags, 0, "a\n", "eve").status() == 403
-    expect append_with(flags, 0, "a\n", "stranger").status() == 401
+    expect append(0, "a\n", flags, by: client("eve")).status() == 403
+    expect append(0, "a\n", flags, by: client("stranger")).status() == 401
 
-    encoded = client("ann")
-      .with_header("content-encoding", "gzip")
-      .call_with_bytes("POST", "/logs/job/bytes?offset=0&{flags}", gzipped_hello())
-    expect encoded.status() == 415
+    expect append(0, gzipped_hello(), flags, by: encoder("gzip")).status() == 415
     expect lines().status() == 404 and create(`{"allowance":48}`).status() == 201
   })
 }
@@ -507,20 +438,17 @@ test "a piece that's refused creates no log" with scenarios {
 test "a piece can't take over another runner's log, or bring back a deleted one" with scenarios {
   flags = each("create=true", both_flags)
   with_server(() => {
-    _ = append_with("create=true", 0, "a\n")
-    expect append_with(flags, 0, "a\n", "bo").text_at("error") == "not_yours"
+    _ = append(0, "a\n", "create=true")
+    expect append(0, "a\n", flags, by: client("bo")).text_at("error") == "not_yours"
     expect outcome(append(0, "")) == "200 growing 2"
 
     _ = client("ann").delete("/logs/job")
-    for name in ["ann", "bo"] { expect append_with(flags, 0, "a\n", name).status() == 410 }
+    for name in ["ann", "bo"] {
+      expect append(0, "a\n", flags, by: client(name)).status() == 410
+    }
+
     expect lines().status() == 410
   })
-}
-
-// Some of these make errors, ignored lines or lines that are too long for `retry_policy`.
-fn any_output(edit rng: random.Rng) -> Text {
-  parts: List<Text> = ["\n", "a\n", "bcd\n", "e", "ERROR", "retry", bar(30)]
-  List.filled_by(rng.below(40), _ => parts[rng.below(parts.size)]).join("")
 }
 
 test "a log that's sent with the flags reads like one that's sent with the separate calls" (
@@ -539,7 +467,7 @@ test "a log that's sent with the flags reads like one that's sent with the separ
       sent = min(sent + rng.below(150), output.size)
       is_last = sent == output.size and rng.below(3) > 0
       piece = output[offset..sent]
-      flagged = append_with("create=true&finish={is_last}", offset, piece)
+      flagged = append(offset, piece, "create=true&finish={is_last}")
 
       var separate = ann.post("/logs/twin/bytes?offset={offset}", piece, :text)
       if is_last {
@@ -557,7 +485,7 @@ test "of pieces that would create one log at once, just one does" with scenarios
   with_server(() => {
     runners = ["ann", "ann", "bo"]
     statuses = simulate(only: [], () => {
-      tasks.map_index(3, i => append_with(both_flags, 0, runners[i], runners[i]).status())
+      tasks.map_index(3, i => append(0, runners[i], both_flags, by: client(runners[i])).status())
     })
 
     winner = client("eve").get("/logs/job").text_at("runner")
@@ -576,8 +504,8 @@ test "a last piece that races with a longer one finishes the log at its own end,
     outcomes = simulate(
       only: [],
       () => tasks.all(
-        () => outcome(append_with(both_flags, 0, "a\n")),
-        () => outcome(append_with("create=true", 0, "a\nb\n")),
+        () => outcome(append(0, "a\n", both_flags)),
+        () => outcome(append(0, "a\nb\n", "create=true")),
       ),
     )
 
@@ -590,7 +518,7 @@ test "whatever fails, a log that's sent in one call is whole and finished, or is
     with scenarios {
   set_time_limit(120s)
   with_server(() => {
-    reply = simulate(() => append_with(both_flags, 0, "a\nb"))
+    reply = simulate(() => append(0, "a\nb", both_flags))
     read = lines()
     is_saved = read.status() != 404
     if reply.end is :status(201) { expect is_saved }
@@ -599,26 +527,26 @@ test "whatever fails, a log that's sent in one call is whole and finished, or is
     }
 
     status = if is_saved { 200 } else { 201 }
-    expect outcome(append_with(both_flags, 0, "a\nb")) == "{status} finished 3"
+    expect outcome(append(0, "a\nb", both_flags)) == "{status} finished 3"
   })
 }
 
 test "a piece's flags take only true or false" with scenarios {
   with_server(() => {
-    expect append_with("finish=true", 0, "a\n").status() == 404
-    expect append_with("create=false", 0, "a\n").status() == 404
-    expect append_with("finish=1", 0, "a\n").status() == 400
+    expect append(0, "a\n", "finish=true").status() == 404
+    expect append(0, "a\n", "create=false").status() == 404
+    expect append(0, "a\n", "finish=1").status() == 400
 
     _ = create()
     for flag in ["create", "finish"] {
       for value in ["", "1", "0", "on", "yes", "TRUE"] {
-        refused = append_with("{flag}={value}", 0, "a\n")
+        refused = append(0, "a\n", "{flag}={value}")
         expect refused.status() == 400 and refused.text_at("error") == "bad_request"
       }
     }
 
     expect outcome(append(0, "")) == "200 growing 0"
-    expect outcome(append_with("create=false&finish=false", 0, "a\n")) == "200 growing 2"
+    expect outcome(append(0, "a\n", "create=false&finish=false")) == "200 growing 2"
   })
 }
 
@@ -689,34 +617,11 @@ test "a line that's too long to keep is dropped whole, and still has its number"
 // others for its first 26.
 const small_policy = `{"allowance":40,"opening_bytes":4,"ending_bytes":20,"context_lines":1}`
 
-fn short_lines(first: Int, last: Int) -> Text {
-  var output = ""
-  for number in first..=last { output.add("{number.zero_pad(3)}\n") }
-  output
-}
-
 // How `listing` shows those lines.
 fn listed(first: Int, last: Int) -> Text {
   var shown = ""
   for number in first..=last { shown.add("{number}:{short_lines(number, number)}") }
   shown
-}
-
-fn bar(size: Int) -> Text { "x".repeat(size) }
-
-// A test that calls this runs twice: with all the output in one piece, and a byte at a time.
-fn piece_sizes() -> Int { each(1000, 1) }
-
-// Appends `output` to whatever the log has, and returns its `kept_bytes`.
-fn send(output: Str, piece_size: Int) -> Int {
-  var size = append(0, "").int_at("size")
-  for piece in output.bytes.chunks(piece_size) {
-    reply = append(size, piece)
-    expect reply.status() == 200
-    size = reply.int_at("size")
-  }
-
-  append(0, "").int_at("kept_bytes")
 }
 
 test "a line that's too long to keep leaves the lines just before it" with scenarios {
@@ -932,17 +837,6 @@ test "a log that an earlier version stored gets the defaults, and keeps its unfi
   })
 }
 
-const retry_policy = """
-  \{"allowance":60,"opening_bytes":4,"ending_bytes":16,
-  "context_lines":1,"context_after":3,"ignore_markers":["retry"]}
-  """
-
-// Forty lines, of which 10, 20 and 28 are errors.
-fn retry_output() -> Text {
-  "{short_lines(1, 4)}ERROR retry\n{short_lines(6, 9)}ERROR a\n{short_lines(11, 19)}ERROR b\n"
-    + "{short_lines(21, 27)}ERROR c\n{short_lines(29, 38)}error\n040\n"
-}
-
 test "an ignored line gets no passage, and an error gets context_after lines after it"
     with scenarios {
   piece_size = piece_sizes()
@@ -989,26 +883,6 @@ test "a line that was dropped is ignored too, whichever of its markers came firs
     expect listing(lines()) == "[1-2]" and lines().int_at("entries.0.error_lines") == 0
     expect append(0, "").int_at("error_lines") == 0
   })
-}
-
-fn search(query: Str) -> Reply { client("eve").get("/logs/job/search?{query}") }
-
-// The numbers of a search's lines, with a star for a match, and its gaps, in brackets. Then "more"
-// or "end", and its `next`.
-fn found(query: Str) -> Text {
-  reply = search(query)
-  var shown = ""
-  for at in 0..reply.int_at("entries.size") {
-    entry = "entries.{at}"
-    if reply.text_at("{entry}.type") == "gap" {
-      shown.add("[{reply.int_at("{entry}.first_line")}-{reply.int_at("{entry}.last_line")}] ")
-    } else {
-      star = if reply.json_at("{entry}.is_match") == "true" { "*" } else { "" }
-      shown.add("{reply.int_at("{entry}.number")}{star} ")
-    }
-  }
-
-  "{shown}{if reply.json_at("more") == "true" { "more" } else { "end" }} {reply.int_at("next")}"
 }
 
 fn with_retry_log(scene: fn()) {
@@ -1104,17 +978,12 @@ test "a search that makes no sense is refused" with scenarios {
   })
 }
 
-// A refusal's status, its `error` and its `field`.
-fn complaint(reply: Reply) -> Text {
-  "{reply.status()} {reply.text_at("error")} {reply.text_at("field")}"
-}
-
 test "a mistyped flag or policy in a query is refused, and creates no log" with scenarios {
   with_server(() => {
-    expect complaint(append_with("create=true&finsh=true", 0, "a\n")) == "400 unknown_name finsh"
-    expect append_with("create=true&finsh=true", 0, "a\n", "stranger").status() == 401
+    expect complaint(append(0, "a\n", "create=true&finsh=true")) == "400 unknown_name finsh"
+    expect append(0, "a\n", "create=true&finsh=true", by: client("stranger")).status() == 401
     expect client("eve").get("/logs/job").status() == 404
-    expect outcome(append_with("{both_flags}&", 0, "a\n")) == "201 finished 2"
+    expect outcome(append(0, "a\n", "{both_flags}&")) == "201 finished 2"
 
     ann = client("ann")
     expect complaint(ann.put("/logs/small?allowance=10", `{}`)) == "400 unknown_name allowance"
@@ -1124,7 +993,7 @@ test "a mistyped flag or policy in a query is refused, and creates no log" with 
 
 test "a mistyped parameter is refused at once, and leaves the log as it was" with scenarios {
   with_server(() => {
-    _ = append_with("create=true", 0, "a\nERROR b\nc\nDisk\ne\n")
+    _ = append(0, "a\nERROR b\nc\nDisk\ne\n", "create=true")
     ann = client("ann")
     began = checkpoint().at
     for (reply, name) in [
@@ -1134,7 +1003,7 @@ test "a mistyped parameter is refused at once, and leaves the log as it was" wit
       (search("txt=disk"), "txt"),
       (ann.get("/logs/job/follow?from=6&seen=19&wiat=0"), "wiat"),
       (ann.get("/logs/job?x"), "x"),
-      (send_to("job", "ofset=19", "f\n"), "ofset"),
+      (ann.call_with_bytes("POST", "/logs/job/bytes?ofset=19", "f\n"), "ofset"),
       (ann.post("/logs/job/finish?x=1", `{"size":19}`), "x"),
       (ann.delete("/logs/job?dry_run=true"), "dry_run"),
     ] {
@@ -1189,7 +1058,7 @@ test "every route refuses a parameter that it doesn't take, after the caller and
 ) with scenarios {
   with_server(() => {
     var rng = random.new(seed)
-    _ = append_with("create=true", 0, "a\n")
+    _ = append(0, "a\n", "create=true")
     wait(1m)
     before = disk_writes()
     for (method, pattern) in log_routes() {
@@ -1218,7 +1087,7 @@ test "every route refuses a parameter that it doesn't take, after the caller and
 test "every route takes all of its own parameters" with scenarios {
   with_server(() => {
     for at, (method, pattern) in log_routes() {
-      _ = send_to("log-{at}", "offset=0&create=true", "a\n")
+      _ = append(0, "a\n", "create=true", id: "log-{at}")
       expect call_route("ann", method, pattern, "log-{at}", whole_query(pattern)).status() < 300
     }
   })
@@ -1231,7 +1100,7 @@ test "a bad id is refused with what an id may be, and a good one that's unused i
     for id in ["build:42", "a%20b", "%C3%A9", bar(201)] {
       for reply in [
         ann.put("/logs/{id}", `{}`),
-        send_to(id, "offset=0&create=true", "a\n"),
+        append(0, "a\n", "create=true", id: id),
         ann.get("/logs/{id}"),
       ] {
         expect complaint(reply) == "400 bad_request id"
@@ -1303,18 +1172,10 @@ test "a deleted log is gone for good, and its neighbor is untouched" with scenar
   })
 }
 
-// Creates a log of 8 KiB pages, and a neighbor whose pages come next in the store.
-fn create_with_pages(count: Int) {
-  _ = create()
-  expect append(0, ("x".repeat(8191) + "\n").repeat(count)).status() == 200
-  _ = client("ann").put("/logs/job-", `{}`)
-  _ = client("ann").post("/logs/job-/bytes?offset=0", "other\n", :text)
-}
-
-data Remains { pages: Int, kept_bytes: Int }
+pub data Remains { pages: Int, kept_bytes: Int }
 
 // No route shows what's left of a deleted log, so this cuts the power and opens the store itself.
-fn remains_of(id: Str) -> Remains {
+pub fn remains_of(id: Str) -> Remains {
   power_loss()
   remains = scenarios.main_host().run_function(() => read_remains(id) catch e { panic("{e}") })
   start([])
@@ -1371,10 +1232,6 @@ fn set_free_bytes(count: Int) {
   scenarios.main_host().edit_disk(disk => disk.free_bytes = count)
 }
 
-fn send_to(id: Str, query: Str, piece: [u8]) -> Reply {
-  client("ann").call_with_bytes("POST", "/logs/{id}/bytes?{query}", piece)
-}
-
 // Leaves the disk no free space. Unlike with `set_disk_fault(:full)`, the store can still write in
 // the space that it holds in reserve. Another program goes on taking whatever comes free for
 // `seconds_taken`.
@@ -1382,7 +1239,7 @@ fn fill_disk(seconds_taken: Int = 0) {
   wait(1m)  // for the reserve to be set aside
   set_free_bytes(0)
   for second in 0..max(seconds_taken, 1) {
-    expect send_to("big", "offset=0&create=true", bar(500_000)).status() == 507
+    expect append(0, bar(500_000), "create=true", id: "big").status() == 507
     wait(1s)
     if second < seconds_taken { set_free_bytes(0) }
   }
@@ -1407,7 +1264,7 @@ test "when the disk is full, a log can be finished and a piece repeated, but not
     with scenarios {
   seconds_taken = each(0, 15)
   with_server(() => {
-    for id in ["job", "second"] { _ = send_to(id, "offset=0&create=true", "start\n") }
+    for id in ["job", "second"] { _ = append(0, "start\n", "create=true", id: id) }
     fill_disk(seconds_taken)
     expect append(6, bar(500_000)).status() == 507
 
@@ -1418,10 +1275,10 @@ test "when the disk is full, a log can be finished and a piece repeated, but not
 
     expect followed.text_at("status") == "finished" and waited == 5.5s
 
-    expect send_to("second", "offset=6&finish=true", "more\n").status() == 507
+    expect append(6, "more\n", "finish=true", id: "second").status() == 507
     expect outcome(client("eve").get("/logs/second")) == "200 growing 6"
-    expect outcome(send_to("second", "offset=6&finish=true", "")) == "200 finished 6"
-    expect send_to("new", "offset=0&{both_flags}", "").status() == 507
+    expect outcome(append(6, "", "finish=true", id: "second")) == "200 finished 6"
+    expect append(0, "", both_flags, id: "new").status() == 507
 
     power_loss()
     start([])
@@ -1453,8 +1310,6 @@ fn any_write_within(output: Str, edit rng: random.Rng) -> Write {
   }
 }
 
-fn disk_writes() -> Int { scenarios.main_host().edit_disk(disk => disk.changes_tried) }
-
 test "a write that adds no bytes gets the same answer on a full disk, and its repeats use no room" (
   seed: u64,
 ) with scenarios {
@@ -1464,7 +1319,7 @@ test "a write that adds no bytes gets the same answer on a full disk, and its re
     output = any_output(edit rng)
     for id in ["job", "twin"] {
       _ = client("ann").put("/logs/{id}", retry_policy)
-      _ = send_to(id, "offset=0", output)
+      _ = append(0, output, id: id)
     }
 
     writes = List.filled_by(8, _ => any_write_within(output, edit rng))
@@ -1491,7 +1346,7 @@ fn hundred_kb() -> Text { "{bar(99)}\n".repeat(1000) }
 fn send_finished_logs(count: Int) {
   output = hundred_kb()
   for number in 0..count {
-    expect send_to("log-{number}", "offset=0&{both_flags}", output).status() == 201
+    expect append(0, output, both_flags, id: "log-{number}").status() == 201
   }
 }
 
@@ -1518,7 +1373,7 @@ test "deletes bring writes back, if nothing else takes the space that they need"
 
     // The store has let go of part of its reserve, and takes writes until that's used up.
     var size = 0
-    while send_to("big", "offset={size}&create=true", "\n".repeat(20_000)).status() != 507 {
+    while append(size, "\n".repeat(20_000), "create=true", id: "big").status() != 507 {
       size += 20_000
       expect size < 4_000_000
     }
@@ -1537,16 +1392,16 @@ test "if another program takes the reserve, deletes free nothing and run out, un
   set_time_limit(300s)
   with_server(() => {
     send_finished_logs(1500)
-    for id in ["early", "late"] { _ = send_to(id, "offset=0&create=true", "a\n") }
+    for id in ["early", "late"] { _ = append(0, "a\n", "create=true", id: id) }
     fill_disk(seconds_taken: 15)
     expect working_space() == 0
 
     // By README.md, each of these takes about 1,000 bytes of the 1 MB that's left.
     since = checkpoint()
     var statuses = List.filled_by(600, number => delete_numbered(number))
-    expect send_to("early", "offset=2&finish=true", "").status() == 200
+    expect append(2, "", "finish=true", id: "early").status() == 200
     for number in 600..700 { statuses.push(delete_numbered(number)) }
-    expect send_to("late", "offset=2&finish=true", "").status() == 507
+    expect append(2, "", "finish=true", id: "late").status() == 507
     for number in 700..1499 { statuses.push(delete_numbered(number)) }
 
     deleted = statuses.count(status => status == 204)
@@ -1554,7 +1409,7 @@ test "if another program takes the reserve, deletes free nothing and run out, un
     expect since.was_logged("a flush or a merge failed: the disk is full")
 
     wait(10m)
-    expect create().status() == 507 and send_to("late", "offset=0", "a\n").status() == 200
+    expect create().status() == 507 and append(0, "a\n", id: "late").status() == 200
     for number in [deleted, 1499] { expect text_of("log-{number}") == hundred_kb() }
 
     set_free_bytes(1 << 30)
@@ -1663,7 +1518,7 @@ test "whatever fails, a last piece is kept if a repeat that raced with it was ac
   set_time_limit(120s)
   with_server(() => {
     _ = create()
-    replies = simulate(() => tasks.map_index(2, _ => append_with("finish=true", 0, "a\n")))
+    replies = simulate(() => tasks.map_index(2, _ => append(0, "a\n", "finish=true")))
     power_loss()
     start([])
     stored = outcome(client("eve").get("/logs/job"))

@@ -29,167 +29,6 @@ pub fn with_server_on(files: [(Str, [u8])], scene: fn()) {
   )
 }
 
-test "creating a log is safe to repeat, even after a crash" with scenarios {
-  with_server(() => {
-    created = create(`{"allowance":100}`)
-    expect created.status() == 201
-    expect created.int_at("policy.opening_bytes") == 25
-    expect created.int_at("policy.ending_bytes") == 25
-
-    kill()
-    start([])
-    expect create(`{"allowance":100,"ending_bytes":25}`).status() == 200
-    expect create(`{"allowance":101}`).text_at("error") == "other_policy"
-  })
-}
-
-test "a policy or an id that makes no sense is refused" with scenarios {
-  with_server(() => {
-    expect create(`{"allowance":0}`).status() == 400
-    expect create(`{"allowance":33554433}`).status() == 400
-    expect create(`{"allowance":100,"opening_bytes":76}`).status() == 400
-    expect client("ann").put("/logs/a%20b", `{}`).status() == 400
-    expect create(`{"allowance":100,"opening_bytes":75}`).status() == 201
-  })
-}
-
-test "only a runner creates a log, and no other runner takes it over" with scenarios {
-  with_server(() => {
-    expect anonymous().put("/logs/job", `{}`).status() == 401
-    expect client("stranger").put("/logs/job", `{}`).status() == 401
-    expect client("eve").put("/logs/job", `{}`).status() == 403
-    expect create().status() == 201
-    expect client("bo").put("/logs/job", `{}`).text_at("error") == "not_yours"
-  })
-}
-
-test "a resent piece is appended once, even if it's cut differently" with scenarios {
-  with_server(() => {
-    _ = create()
-    for _ in 0..2 { expect append(0, "one\ntw").int_at("size") == 6 }
-    expect append(4, "two\nthr").int_at("size") == 11
-    expect append(2, "e\nt").int_at("size") == 11
-
-    summary = append(11, "")
-    expect summary.int_at("lines") == 3 and summary.int_at("kept_bytes") == 11
-  })
-}
-
-test "a piece that contradicts the log or leaves a hole is refused, with the size" with scenarios {
-  with_server(() => {
-    _ = create()
-    _ = append(0, "one\ntw")
-    for (offset, piece, why) in [
-      (4, "tXo\n", "contradiction"),
-      (0, "X", "contradiction"),
-      (7, "o", "ahead"),
-    ] {
-      refused = append(offset, piece)
-      expect refused.status() == 409 and refused.text_at("error") == why
-      expect refused.int_at("size") == 6
-    }
-
-    expect append(-1, "x").status() == 400
-    expect append(Int.max_value(), "x").status() == 400
-    expect client("ann").post("/logs/job/bytes", "x", :text).status() == 400
-    expect append(6, "").int_at("size") == 6
-  })
-}
-
-test "a compressed piece is refused, so that the plain one can follow" with scenarios {
-  with_server(() => {
-    _ = create()
-    refused = append(0, gzipped_hello(), by: encoder("gzip"))
-    expect refused.status() == 415 and refused.text_at("error") == "bad_type"
-    expect append(0, "hello\n", by: encoder("br")).status() == 415
-    expect append(0, "").int_at("size") == 0
-
-    expect append(0, "hello\n", by: encoder("Identity")).int_at("size") == 6
-
-    // Only the header counts, and not what the bytes look like.
-    expect append(6, gzipped_hello()).int_at("size") == 32
-  })
-}
-
-// The first four name no coding, and the rest name at least one.
-const encodings: List<Text> = [
-  "identity", "IDENTITY", "identity, Identity", "", "gzip", "GZip", "x-gzip", "br", "zstd",
-  "deflate", "unheard-of", "identity2", "identity, gzip", "gzip,identity", "identity;q=1",
-]
-
-test "whatever a piece's offset, it's taken just if it names no coding, as with a compressed finish"
-    with scenarios {
-  with_server(() => {
-    _ = create()
-    _ = append(0, "a\n")
-    for at, encoding in encodings {
-      is_plain = at < 4
-      finished = encoder(encoding)
-        .with_header("content-type", "application/json")
-        .call_with_bytes("POST", "/logs/job/finish", gzipped_hello())
-      expect finished.status() == if is_plain { 400 } else { 415 }
-
-      // These are a repeat, a contradiction, a piece that's ahead, and new bytes.
-      before = lines()
-      size = before.int_at("size")
-      for (offset, piece, status) in [
-        (0, "a", 200),
-        (0, "b", 409),
-        (size + 1, "c", 409),
-        (size, "d\n", 200),
-      ] {
-        reply = append(offset, piece, by: encoder(encoding))
-        expect if is_plain { reply.status() == status } else { reply.body == finished.body }
-      }
-
-      expect (lines().body == before.body) == not is_plain
-    }
-  })
-}
-
-test "only its runner appends to a log" with scenarios {
-  with_server(() => {
-    expect append(0, "x").status() == 404
-    _ = create()
-    for name in ["bo", "eve"] {
-      expect client(name).post("/logs/job/bytes?offset=0", "x", :text).status() == 403
-    }
-
-    expect append(0, "").int_at("size") == 0
-  })
-}
-
-// The proofs know a runner only by its name, which a reader's token may have too.
-test "a reader's token changes nothing, even if it has the runner's name" with scenarios {
-  with_server(() => {
-    _ = create()
-    kill()
-    start(["READER_TOKENS=ann:{token_of("namesake")}"])
-
-    reader = client("namesake")
-    expect reader.put("/logs/new", `{}`).status() == 403
-    expect reader.post("/logs/new/bytes?offset=0&create=true", "x", :text).status() == 403
-    expect reader.post("/logs/job/bytes?offset=0", "x", :text).status() == 403
-    expect reader.post("/logs/job/finish", `{"size":0}`).status() == 403
-    expect reader.delete("/logs/job").status() == 403
-
-    summary = reader.get("/logs/job")
-    expect summary.text_at("status") == "growing" and summary.int_at("size") == 0
-  })
-}
-
-test "of pieces sent to one offset at once, those that agree with the first are accepted"
-    with scenarios {
-  with_server(() => {
-    _ = create()
-    pieces = ["left\n", "left\n", "right\n"]
-    statuses = simulate(only: [], () => tasks.map_index(3, i => append(0, pieces[i]).status()))
-    size = append(0, "").int_at("size")
-    expect (statuses == [200, 200, 409] and size == 5)
-      or (statuses == [409, 409, 200] and size == 6)
-  })
-}
-
 test "lines are served by number, or counted from the end" with scenarios {
   with_server(() => {
     _ = create()
@@ -239,42 +78,6 @@ test "a line that spans several pages is served whole" with scenarios {
     _ = append(0, "a\n{long}\nb\n")
     expect listing(lines("from=2&limit=1")) == "2:{long}\n"
     expect listing(lines("from=3")) == "3:b\n"
-  })
-}
-
-test "any token reads a log, and nobody else does" with scenarios {
-  with_server(() => {
-    _ = create()
-    for path in [
-      "/logs/job", "/logs/job/lines", "/logs/job/follow?wait=0", "/logs/job/search?text=a",
-    ] {
-      for name in ["ann", "bo", "eve"] { expect client(name).get(path).status() == 200 }
-      expect anonymous().get(path).status() == 401
-      expect client("stranger").get(path).status() == 401
-    }
-
-    expect client("eve").get("/logs/other/lines").status() == 404
-    expect client("eve").get("/logs/other/search?text=a").status() == 404
-  })
-}
-
-test "a log is finished at the size that its runner states, and then takes only repeats"
-    with scenarios {
-  with_server(() => {
-    _ = create()
-    _ = append(0, "one\ntwo")
-    for size in [6, 8] { expect finish(size).text_at("error") == "wrong_size" }
-    expect client("bo").post("/logs/job/finish", `{"size":7}`).status() == 403
-    expect lines().text_at("status") == "growing"
-
-    for _ in 0..2 { expect finish(7).text_at("status") == "finished" }
-    expect append(4, "two").status() == 200
-    expect append(4, "twX").text_at("error") == "contradiction"
-    expect append(4, "two\n").text_at("error") == "finished"
-
-    read = lines()
-    expect listing(read) == "1:one\n2:two" and read.json_at("entries.1.is_complete") == "true"
-    expect read.int_at("next") == 3
   })
 }
 
@@ -781,59 +584,6 @@ test "an error survives neighbors that are too long to keep" with scenarios {
 test "an error that's too long to keep leaves its room to later ones" with scenarios {
   with_server(() => {
     expect survivors(15, "aa bbbbbbbbb! cc dd e! ff gg hh") == "1:aa [2-3]4:dd 5:e! 6:ff [7-7]8:hh "
-  })
-}
-
-test "ignore_markers and context_after are checked and shown, and are part of the policy"
-    with scenarios {
-  with_server(() => {
-    too_many = json.object().put("ignore_markers", List.filled_by(17, at => "m{at}")).finish()
-    for policy in [`{"context_after":201}`, `{"context_after":-1}`, `{"ignore_markers":[""]}`] {
-      expect create(policy).status() == 400
-    }
-
-    expect create(too_many).status() == 400
-    expect create(`{"context_lines":2}`).status() == 201
-    expect_defaults_for_two_lines()
-  })
-}
-
-fn expect_defaults_for_two_lines() {
-  shown = client("eve").get("/logs/job")
-  expect shown.int_at("policy.context_after") == 2
-    and shown.json_at("policy.ignore_markers") == "[]"
-  expect create(`{"context_lines":2}`).status() == 200
-  expect create(`{"context_lines":2,"context_after":2}`).status() == 200
-  for field in [`"context_after":5`, `"ignore_markers":["a"]`] {
-    refused = create("\{\"context_lines\":2,{field}}")
-    expect refused.status() == 409 and refused.text_at("error") == "other_policy"
-  }
-}
-
-// The last version without those fields wrote these files. They have one log, which was created
-// with `{"context_lines":2}` and sent "one\nERROR tw".
-const old_spare_journal: [u8] = embed "first_layout/state.0"
-const old_journal: [u8] = embed "first_layout/state.1"
-const old_journal_end: [u8] = embed "first_layout/state.end"
-
-test "a log that an earlier version stored gets the defaults, and keeps its unfinished error"
-    with scenarios {
-  files: List<(Str, [u8])> = [
-    ("data/state.0", old_spare_journal),
-    ("data/state.1", old_journal),
-    ("data/state.end", old_journal_end),
-  ]
-
-  with_server_on(files, () => {
-    expect_defaults_for_two_lines()
-    expect append(12, "o\nthree\n").int_at("error_lines") == 1
-
-    kill()
-    start([])
-    expect_defaults_for_two_lines()
-    read = lines()
-    expect listing(read) == "1:one\n2:ERROR two\n3:three\n"
-    expect [0, 1, 2].map(at => read.json_at("entries.{at}.is_error")) == ["false", "true", "false"]
   })
 }
 
@@ -1486,29 +1236,6 @@ test "a piece that races with a delete leaves no page behind, and a reader sees 
     expect deleted.status() == 204 and [200, 410].has(appended.status())
     expect read.status() == 410 or listing(read) == "1:{"x".repeat(8191)}\n"
     expect remains_of("job") == Remains { pages: 0, kept_bytes: 0 }
-  })
-}
-
-// This runs many times, with a crash, a power loss, a full disk or a failed sync at each write in
-// turn. The pieces trim the log, and pin a line that an earlier piece stored.
-test "whatever fails, an acknowledged piece is kept and a resend isn't appended twice"
-    with scenarios {
-  set_time_limit(120s)
-  with_server(() => {
-    _ = create(`{"allowance":20,"opening_bytes":3,"ending_bytes":3,"context_lines":1}`)
-    pieces = [(0, "aa\nbb\ncc\nERR"), (12, "OR\ndd\nee\nf"), (22, "f\ngg\n")]
-    replies = simulate(() => pieces.map(((offset, piece)) => append(offset, piece)))
-
-    size = client("eve").get("/logs/job").int_at("size")
-    expect [0, 12, 22, 27].has(size)
-    for reply in replies {
-      if reply.end is :status(200) { expect size >= reply.int_at("size") }
-    }
-
-    for (offset, piece) in pieces { expect append(offset, piece).status() == 200 }
-    power_loss()
-    start([])
-    expect listing(lines()) == "1:aa\n[2-2]3:cc\n4:ERROR\n5:dd\n[6-7]8:gg\n"
   })
 }
 

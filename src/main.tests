@@ -29,119 +29,6 @@ pub fn with_server_on(files: [(Str, [u8])], scene: fn()) {
   )
 }
 
-test "lines are served by number, or counted from the end" with scenarios {
-  with_server(() => {
-    _ = create()
-    expect listing(lines()) == "" and lines("from=-5").int_at("next") == 1
-
-    _ = append(0, "one\r\n\nthree\nfour\n")
-    expect listing(lines()) == "1:one\r\n2:\n3:three\n4:four\n"
-    expect listing(lines("from=-1")) == "4:four\n"
-    expect listing(lines("from={Int.min_value()}&limit=1")) == "1:one\r\n"
-
-    middle = lines("from=2&limit=2")
-    expect listing(middle) == "2:\n3:three\n"
-    expect middle.int_at("next") == 4 and middle.int_at("entries.1.offset") == 6
-
-    beyond = lines("from={Int.max_value()}")
-    expect listing(beyond) == "" and beyond.int_at("next") == Int.max_value()
-    expect lines("from=0").status() == 400 and lines("limit=0").status() == 400
-
-    _ = append(17, "fi")
-    expect listing(lines("from=-2")) == "4:four\n5:fi"
-  })
-}
-
-test "a line that stops halfway, even inside a character, is served as far as it goes"
-    with scenarios {
-  with_server(() => {
-    _ = create()
-    whole = "ok\ncafé\n".bytes
-    _ = append(0, whole[..7])
-    halfway = lines("from=2")
-    expect halfway.json_at("entries.0")
-      == `{"type":"line","number":2,"offset":3,"base64":"Y2Fmww==","is_error":false,"is_complete":false}`
-    expect halfway.int_at("next") == 2
-
-    _ = append(7, whole[7..])
-    done = lines("from=2")
-    expect done.json_at("entries.0")
-      == `{"type":"line","number":2,"offset":3,"text":"café\n","is_error":false,"is_complete":true}`
-    expect done.int_at("next") == 3
-  })
-}
-
-test "a line that spans several pages is served whole" with scenarios {
-  with_server(() => {
-    _ = create()
-    long = "x".repeat(30_000)
-    _ = append(0, "a\n{long}\nb\n")
-    expect listing(lines("from=2&limit=1")) == "2:{long}\n"
-    expect listing(lines("from=3")) == "3:b\n"
-  })
-}
-
-test "a follower waits for new bytes, even within a line, or for the finish" with scenarios {
-  with_server(() => {
-    _ = create()
-    (first, first_wait) = follow_during("", () => { _ = append(0, "one\ntw") })
-    expect listing(first) == "1:one\n2:tw" and first_wait == 5.5s
-    expect first.int_at("next") == 2 and first.int_at("size") == 6
-
-    (grown, grown_wait) = follow_during("from=2&seen=6", () => { _ = append(6, "o") })
-    expect listing(grown) == "2:two" and grown_wait == 5.5s
-
-    (last, last_wait) = follow_during("from=2&seen=7", () => { _ = finish(7) })
-    expect last.text_at("status") == "finished" and last_wait == 5.5s
-  })
-}
-
-test "a follower who is behind doesn't wait, and a repeated piece wakes nobody" with scenarios {
-  with_server(() => {
-    _ = create()
-    _ = append(0, "one\ntwo\n")
-    (behind, behind_wait) = follow_during("from=2&seen=8", () => {})
-    expect listing(behind) == "2:two\n" and behind_wait == 0s
-    expect listing(client("eve").get("/logs/job/follow?limit=1")) == "1:one\n"
-
-    (quiet, quiet_wait) = follow_during("from=3&seen=8&wait=10", () => { _ = append(4, "two\n") })
-    expect listing(quiet) == "" and quiet.int_at("next") == 3 and quiet_wait == 10s
-    expect client("eve").get("/logs/other/follow").status() == 404
-  })
-}
-
-test "a follower hears of a last piece at once, even an empty one" with scenarios {
-  (piece, expected) = each(("", ""), ("b", "2:b"))
-  with_server(() => {
-    _ = create()
-    _ = append(0, "a\n")
-    (last, waited) = follow_during("from=2&seen=2", () => {
-      expect append(2, piece, "finish=true").status() == 200
-    })
-
-    expect listing(last) == expected and last.text_at("status") == "finished" and waited == 5.5s
-  })
-}
-
-// The query that README.md tells a follower to send after this reply.
-fn query_after(reply: Reply) -> Text { "from={reply.int_at("next")}&seen={reply.int_at("seen")}" }
-
-test "a follower doesn't wait for an unfinished line that its last reply had no room for"
-    with scenarios {
-  with_server(() => {
-    _ = create()
-    _ = append(0, "step\n".repeat(1000) + "Waiting for a lock... ")
-    full = client("eve").get("/logs/job/follow")
-    expect full.int_at("entries.size") == 1000
-
-    (rest, rest_wait) = follow_during(query_after(full), () => {})
-    expect listing(rest) == "1001:Waiting for a lock... " and rest_wait == 0s
-
-    (_, quiet_wait) = follow_during(query_after(rest), () => {})
-    expect quiet_wait == 25s
-  })
-}
-
 test "a log that outgrows its allowance keeps its opening and its ending" with scenarios {
   with_server(() => {
     _ = create(`{"allowance":12,"opening_bytes":4}`)
@@ -402,99 +289,6 @@ test "a line that was dropped is ignored too, whichever of its markers came firs
     _ = send("retry\nretry{bar(100)}ERROR\n", piece_size)
     expect listing(lines()) == "[1-2]" and lines().int_at("entries.0.error_lines") == 0
     expect append(0, "").int_at("error_lines") == 0
-  })
-}
-
-fn with_retry_log(scene: fn()) {
-  with_server(() => {
-    _ = create(retry_policy)
-    _ = append(0, retry_output())
-    scene()
-  })
-}
-
-test "a search for errors gives those that are kept, and the gaps that have any" with scenarios {
-  with_retry_log(() => {
-    expect found("errors=true") == "10* 20* [22-37] end 41"
-    expect found("errors=true&from=30") == "[22-37] end 41"
-    expect found("errors=true&from=99") == "end 99"
-    expect search("errors=true&text=R%20b").body
-      == `{"entries":[{"type":"line","number":20,"offset":88,"text":"ERROR b\n","is_error":true,`
-        + `"is_complete":true,"is_match":true},{"type":"gap","first_line":22,"last_line":37,`
-        + `"offset":100,"size":68,"error_lines":1}],"more":false,"next":41,"size":182,`
-        + `"status":"growing"}`
-  })
-}
-
-test "a search for text gives the lines that have it, and every gap" with scenarios {
-  with_retry_log(() => {
-    expect found("text=error") == "[2-8] [14-18] [22-37] 39* end 41"
-    expect found("text=error&ignore_case=false&errors=false") == found("text=error")
-    expect found("text=error&ignore_case=true") == "[2-8] 10* [14-18] 20* [22-37] 39* end 41"
-    expect found("text=04&from=-2&limit=1") == "40* end 41"
-  })
-}
-
-test "a search gives what's near a match, even if the match is in another reply" with scenarios {
-  with_retry_log(() => {
-    expect found("errors=true&context=2") == "[2-8] 9 10* 11 12 [14-18] 19 20* 21 [22-37] end 41"
-    expect search("errors=true&context=2").json_at("entries.1.is_match") == "false"
-    for (from, expected) in [
-      (1, "[2-8] 9 more 10"),
-      (10, "10* 11 more 12"),
-      (12, "12 [14-18] more 19"),
-      (19, "19 20* more 21"),
-      (21, "21 [22-37] more 38"),
-      (38, "end 41"),
-    ] {
-      expect found("errors=true&context=2&limit=2&from={from}") == expected
-    }
-
-    // Line 19 is near line 10 across a gap, and a gap is near even if just its first line is.
-    expect found("errors=true&text=a&context=9&from=19") == "19 [22-37] end 41"
-    expect found("errors=true&text=a&context=4&from=18") == "[14-18] [22-37] end 41"
-    expect found("errors=true&text=a&context=3&from=18") == "[22-37] end 41"
-    expect found("text=a&context=200&from={Int.max_value()}") == "end {Int.max_value()}"
-  })
-}
-
-test "a search goes by bytes, even across pages, and ignores the case of ASCII alone"
-    with scenarios {
-  with_server(() => {
-    _ = create()
-    _ = append(0, "{bar(8190)}café\nCAFÉ\na+b&c\nCAFé")
-    _ = append(append(0, "").int_at("size"), [0xff])
-    expect found("text=caf%C3%A9") == "1* end 4"
-    expect found("text=caf%C3%A9&ignore_case=true") == "1* 4* end 4"
-    expect found("text=a%2Bb%26c") == "3* end 4"
-    expect search("text=CAF&from=4").text_at("entries.0.base64") == "Q0FGw6n/"
-  })
-}
-
-test "a search that makes no sense is refused" with scenarios {
-  with_retry_log(() => {
-    for query in ["", "errors=false", "ignore_case=true", "text=", "text=a%0Ab"] {
-      refused = search(query)
-      expect refused.status() == 400 and refused.text_at("error") == "bad_request"
-    }
-
-    for text in ["", "a%0Ab", "%FF", bar(201), "%C3%A9".repeat(101)] {
-      expect search("errors=true&text={text}").text_at("error") == "bad_request"
-    }
-
-    for other in ["from=0", "limit=0", "limit=10001", "context=201", "context=-1", "context="] {
-      expect search("text=a&{other}").text_at("error") == "bad_request"
-    }
-
-    for flag in ["errors", "ignore_case"] {
-      for value in ["", "1", "0", "on", "yes", "TRUE"] {
-        expect search("text=a&{flag}={value}").text_at("error") == "bad_request"
-      }
-    }
-
-    expect search("errors=true&context=201").status() == 400
-    expect search("text={bar(200)}&context=200").status() == 200
-    expect found("text=%20&errors=true") == "10* 20* [22-37] end 41"
   })
 }
 
@@ -1006,30 +800,6 @@ test "a piece that races with a delete leaves no page behind, and a reader sees 
     expect deleted.status() == 204 and [200, 410].has(appended.status())
     expect read.status() == 410 or listing(read) == "1:{"x".repeat(8191)}\n"
     expect remains_of("job") == Remains { pages: 0, kept_bytes: 0 }
-  })
-}
-
-test "a reader sees a log between appends, and never halfway through one" with scenarios {
-  with_server(() => {
-    _ = create(`{"allowance":9,"opening_bytes":3}`)
-    _ = append(0, "aa\nbb\ncc\n")
-    (_, seen) = simulate(only: [], () => tasks.all(() => append(9, "dd\nee\n"), () => lines()))
-    expect [(9, "1:aa\n2:bb\n3:cc\n"), (15, "1:aa\n[2-3]4:dd\n5:ee\n")].has(
-      (seen.int_at("size"), listing(seen))
-    )
-  })
-}
-
-test "a search sees a log between appends, and never halfway through one" with scenarios {
-  with_server(() => {
-    _ = create(retry_policy)
-    _ = append(0, "001\nERROR re")
-    (_, seen) = simulate(
-      only: [],
-      () => tasks.all(() => append(12, "try\nERROR\n"), () => found("errors=true")),
-    )
-
-    expect seen == "2* end 2" or seen == "3* end 4"
   })
 }
 

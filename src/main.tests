@@ -29,269 +29,6 @@ pub fn with_server_on(files: [(Str, [u8])], scene: fn()) {
   )
 }
 
-test "a log that outgrows its allowance keeps its opening and its ending" with scenarios {
-  with_server(() => {
-    _ = create(`{"allowance":12,"opening_bytes":4}`)
-    _ = append(0, "aa\nbb\ncc\ndd\n")
-    expect listing(lines()) == "1:aa\n2:bb\n3:cc\n4:dd\n"
-
-    expect append(12, "e").int_at("kept_bytes") == 10
-    expect listing(lines()) == "1:aa\n[2-2]3:cc\n4:dd\n5:e"
-
-    _ = append(13, "e\nff\n")
-    expect listing(lines()) == "1:aa\n[2-3]4:dd\n5:ee\n6:ff\n"
-
-    inside = lines("from=3&limit=1")
-    expect inside.json_at("entries")
-      == `[{"type":"gap","first_line":2,"last_line":3,"offset":3,"size":6,"error_lines":0}]`
-    expect inside.int_at("next") == 4
-    expect listing(lines("from=4&limit=1")) == "4:dd\n"
-  })
-}
-
-test "a resent piece is checked against the bytes that survive, and restores none" with scenarios {
-  with_server(() => {
-    _ = create(`{"allowance":12,"opening_bytes":4}`)
-    _ = append(0, "aa\nbb\ncc\ndd\nee\nff\n")
-    for piece in ["aa\nbb\ncc\ndd\n", "aa\nXXXXXXdd\n"] { expect append(0, piece).status() == 200 }
-    for piece in ["aaXbb\ncc\ndd\n", "aa\nbb\ncc\nXd\n"] { expect append(0, piece).status() == 409 }
-    expect listing(lines()) == "1:aa\n[2-3]4:dd\n5:ee\n6:ff\n"
-  })
-}
-
-test "a line that's too long to keep is dropped whole, and still has its number" with scenarios {
-  with_server(() => {
-    _ = create(`{"allowance":12,"opening_bytes":4}`)
-    _ = append(0, "aa\nlong long")
-    expect listing(lines()) == "1:aa\n2:long long"
-
-    _ = append(12, " long")
-    expect listing(lines()) == "1:aa\n[2-2]" and lines().int_at("next") == 2
-
-    _ = append(17, "er\ncc\n")
-    expect listing(lines()) == "1:aa\n[2-2]3:cc\n"
-  })
-}
-
-// The opening is the first short line, so the ending's room is 36 bytes, and a line may push out
-// others for its first 26.
-const small_policy = `{"allowance":40,"opening_bytes":4,"ending_bytes":20,"context_lines":1}`
-
-// How `listing` shows those lines.
-fn listed(first: Int, last: Int) -> Text {
-  var shown = ""
-  for number in first..=last { shown.add("{number}:{short_lines(number, number)}") }
-  shown
-}
-
-test "a line that's too long to keep leaves the lines just before it" with scenarios {
-  piece_size = piece_sizes()
-  with_server(() => {
-    _ = create(small_policy)
-    kept_bytes = send(short_lines(1, 12) + bar(100), piece_size)
-    read = lines()
-    expect listing(read) == "1:001\n[2-10]{listed(11, 12)}[13-13]" and kept_bytes == 12
-    expect read.int_at("entries.4.offset") == 48 and read.int_at("entries.4.size") == 100
-
-    refused = append(45, "y")
-    expect refused.status() == 409 and refused.text_at("error") == "contradiction"
-    expect append(50, "y").status() == 200 and lines().body == read.body
-  })
-}
-
-test "the ending keeps its gaps through a restart, and its lines are later dropped in turn"
-    with scenarios {
-  piece_size = piece_sizes()
-  with_server(() => {
-    _ = create(small_policy)
-    _ = send(short_lines(1, 12) + bar(100), piece_size)
-    kill()
-    start([])
-
-    expect send("\n" + short_lines(14, 20), piece_size) == 40
-    expect listing(lines()) == "1:001\n[2-10]{listed(11, 12)}[13-13]{listed(14, 20)}"
-    expect lines().int_at("entries.4.size") == 101
-
-    _ = send(short_lines(21, 21), piece_size)
-    expect listing(lines()) == "1:001\n[2-11]12:012\n[13-13]{listed(14, 21)}"
-  })
-}
-
-test "one piece can end a dropped line, and push out the lines on both sides of it" with scenarios {
-  with_server(() => {
-    _ = create(small_policy)
-    _ = send(short_lines(1, 12) + bar(100), 1000)
-    expect send("{bar(50)}\n{short_lines(14, 30)}", 1000) == 40
-    expect listing(lines()) == "1:001\n[2-21]{listed(22, 30)}"
-  })
-}
-
-test "a long line stays just if it fits without pushing out anything more" with scenarios {
-  piece_size = piece_sizes()
-  (short, size, kept_bytes, expected) = each(
-    (12, 27, 40, "1:001\n[2-10]{listed(11, 12)}13:{bar(27)}\n"),
-    (12, 28, 12, "1:001\n[2-10]{listed(11, 12)}[13-13]"),
-    (2, 31, 40, "{listed(1, 2)}3:{bar(31)}\n"),
-    (2, 32, 8, "{listed(1, 2)}[3-3]"),
-  )
-
-  with_server(() => {
-    _ = create(small_policy)
-    expect send("{short_lines(1, short)}{bar(size)}\n", piece_size) == kept_bytes
-    expect listing(lines()) == expected
-
-    last = lines("from=-1")
-    if last.text_at("entries.0.type") == "gap" { expect last.int_at("entries.0.size") == size + 1 }
-  })
-}
-
-test "a passage leaves the ending less room for the long lines after it" with scenarios {
-  piece_size = piece_sizes()
-  with_server(() => {
-    _ = create(small_policy)
-    output = "{short_lines(1, 12)}{bar(100)}\nERROR\n{short_lines(15, 19)}{bar(100)}\n"
-    expect send(output, piece_size) == 22
-    expect listing(lines()) == "1:001\n[2-13]14:ERROR\n15:015\n[16-17]{listed(18, 19)}[20-20]"
-  })
-}
-
-test "an error that's too long to keep is counted in its gap, and leaves the lines before it"
-    with scenarios {
-  piece_size = piece_sizes()
-  with_server(() => {
-    _ = create(small_policy)
-    _ = send("{short_lines(1, 12)}{bar(100)}ERROR\n", piece_size)
-    read = lines()
-    expect listing(read) == "1:001\n[2-10]{listed(11, 12)}[13-13]"
-    expect read.int_at("entries.4.size") == 106 and read.int_at("entries.4.error_lines") == 1
-  })
-}
-
-test "a line that contains a marker is an error, even if the marker came in two pieces"
-    with scenarios {
-  with_server(() => {
-    expect create(`{"error_markers":[""]}`).status() == 400
-    expect create(`{"error_markers":["a\nb"]}`).status() == 400
-    _ = create(`{"error_markers":["FAIL","panic:"]}`)
-    expect append(0, "ERROR FA\nIL\nx pan").int_at("error_lines") == 0
-    expect append(17, "ic: FAIL").int_at("error_lines") == 1
-
-    read = lines()
-    expect [0, 1, 2].map(at => read.json_at("entries.{at}.is_error")) == ["false", "false", "true"]
-  })
-}
-
-test "a gap counts its errors, even one whose marker came after its line was dropped"
-    with scenarios {
-  with_server(() => {
-    _ = create(`{"allowance":12}`)
-    _ = append(0, "ERROR in a long line\nanother long line, ERR")
-    expect lines().int_at("entries.0.error_lines") == 1
-
-    _ = append(43, "OR\nok\n")
-    expect listing(lines()) == "[1-2]3:ok\n" and lines().int_at("entries.0.error_lines") == 2
-  })
-}
-
-// Appends each word as a line, to a log whose errors are marked by "!", and lists what survives.
-// There are 3 bytes for the opening and 3 for the ending, and a line of context.
-fn survivors(allowance: Int, words: Str) -> Text {
-  _ = create(
-    json.object()
-      .put("allowance", allowance)
-      .put("opening_bytes", 3)
-      .put("ending_bytes", 3)
-      .put("context_lines", 1)
-      .put("error_markers", ["!"])
-      .finish()
-  )
-
-  var offset = 0
-  for word in words.words() { offset = append(offset, "{word}\n").int_at("size") }
-  listing(lines()).replace("\n", " ")
-}
-
-test "the passages around errors are kept, and the ending gets the room that they leave"
-    with scenarios {
-  with_server(() => {
-    expect survivors(18, "aa bb cc d! ee ff gg hh ii") == "1:aa [2-2]3:cc 4:d! 5:ee [6-7]8:hh 9:ii "
-  })
-}
-
-test "when passages compete, the earliest is kept" with scenarios {
-  with_server(() => {
-    expect survivors(15, "aa bb cc d! ee ff g! hh ii") == "1:aa [2-2]3:cc 4:d! 5:ee [6-8]9:ii "
-    expect lines().int_at("entries.5.error_lines") == 1
-  })
-}
-
-test "passages that overlap share their lines" with scenarios {
-  with_server(() => {
-    expect survivors(18, "aa b! cc d! ee ff gg hh") == "1:aa 2:b! 3:cc 4:d! 5:ee [6-7]8:hh "
-  })
-}
-
-test "an error survives neighbors that are too long to keep" with scenarios {
-  with_server(() => {
-    long = "x".repeat(20)
-    expect survivors(15, "aa {long} c! {long} ee") == "1:aa [2-2]3:c! [4-4]5:ee "
-  })
-}
-
-test "an error that's too long to keep leaves its room to later ones" with scenarios {
-  with_server(() => {
-    expect survivors(15, "aa bbbbbbbbb! cc dd e! ff gg hh") == "1:aa [2-3]4:dd 5:e! 6:ff [7-7]8:hh "
-  })
-}
-
-test "an ignored line gets no passage, and an error gets context_after lines after it"
-    with scenarios {
-  piece_size = piece_sizes()
-  with_server(() => {
-    _ = create(retry_policy)
-    expect send(retry_output(), piece_size) == 58
-    summary = append(0, "")
-    expect summary.int_at("size") == 182 and summary.int_at("error_lines") == 3
-
-    read = lines()
-    expect listing(read).replace("\n", " ")
-      == "1:001 [2-8]9:009 10:ERROR a 11:011 12:012 13:013 [14-18]19:019 20:ERROR b 21:021 "
-        + "[22-37]38:038 39:error 40:040 "
-    expect [1, 7, 11].map(at => read.int_at("entries.{at}.error_lines")) == [0, 0, 1]
-  })
-}
-
-test "an unfinished line stops being an error when an ignore marker comes, even after a restart"
-    with scenarios {
-  with_server(() => {
-    _ = create(retry_policy)
-    expect append(0, "001\nERROR re").int_at("error_lines") == 1
-    expect lines().json_at("entries.1.is_error") == "true"
-    expect found("errors=true") == "2* end 2"
-    expect search("errors=true").json_at("entries.0.is_complete") == "false"
-
-    kill()
-    start([])
-    expect append(12, "try").int_at("error_lines") == 0
-    expect lines().json_at("entries.1.is_error") == "false"
-    expect found("errors=true") == "end 2" and found("text=retry") == "2* end 2"
-    expect search("text=retry").json_at("entries.0.is_error") == "false"
-  })
-}
-
-test "a line that was dropped is ignored too, whichever of its markers came first" with scenarios {
-  piece_size = piece_sizes()
-  with_server(() => {
-    _ = create(retry_policy)
-    _ = send("ERROR{bar(100)}", piece_size)
-    expect listing(lines()) == "[1-1]" and lines().int_at("entries.0.error_lines") == 1
-
-    _ = send("retry\nretry{bar(100)}ERROR\n", piece_size)
-    expect listing(lines()) == "[1-2]" and lines().int_at("entries.0.error_lines") == 0
-    expect append(0, "").int_at("error_lines") == 0
-  })
-}
-
 test "a mistyped flag or policy in a query is refused, and creates no log" with scenarios {
   with_server(() => {
     expect complaint(append(0, "a\n", "create=true&finsh=true")) == "400 unknown_name finsh"

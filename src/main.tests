@@ -1,17 +1,11 @@
 // Runs the real server on a simulated network, disk and clock. A test that does so is called a
 // scene, and those on each subject are in a file in scenes/.
 import error
-import tasks
 import server/access_test { Customer }
 import server/request_search
-import server/scenarios {
-  Reply, TestClient, anonymous, as_user, checkpoint, kill, power_loss, set_disk_fault, start, wait,
-}
+import server/scenarios { power_loss, start }
 import server/store
-import ./scenes/calls {
-  append, both_flags, client, complaint, create, create_with_pages, disk_writes, encoder, finish,
-  follow_during, found, lines, listing, outcome, piece_sizes, search, send,
-}
+import ./scenes/calls { both_flags, client }
 
 pub fn token_of(name: Str) -> Text { "{name}-0123456789abcdef" }
 

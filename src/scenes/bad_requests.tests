@@ -1,8 +1,10 @@
-// Requests with a bad id or a bad parameter, on every route.
+// Requests with a bad id, parameter or field, and which fault is named if they have several.
 import random
 import server/scenarios { Reply, anonymous, checkpoint, wait }
 import ../main { with_server }
-import ./calls { append, both_flags, client, complaint, disk_writes, found, lines, outcome, search }
+import ./calls {
+  append, both_flags, client, complaint, disk_writes, encoder, found, lines, outcome, search,
+}
 import ./samples { bar }
 
 test "a mistyped flag or policy in a query is refused, and creates no log" with scenarios {
@@ -41,6 +43,53 @@ test "a mistyped parameter is refused at once, and leaves the log as it was" wit
     expect outcome(ann.get("/logs/job?")) == "200 growing 19"
     expect found("&text=disk&&ignore%5Fcase=true") == "4* end 6"
     expect anonymous().get("/healthz?x=1").status() == 200
+  })
+}
+
+test "a mistyped field in a body is refused, and changes nothing" with scenarios {
+  with_server(() => {
+    ann = client("ann")
+    expect complaint(ann.put("/logs/typo", `{"alowance": 10}`)) == "400 unknown_name alowance"
+    expect ann.get("/logs/typo").status() == 404
+
+    _ = append(0, "a\nb\n", "create=true", id: "key")
+    expect complaint(ann.post("/logs/key/finish", `{"size": 4, "x": 1}`)) == "400 unknown_name x"
+    expect outcome(ann.get("/logs/key")) == "200 growing 4"
+  })
+}
+
+test "a parameter that's out of range or repeated is refused by its name" with scenarios {
+  with_server(() => {
+    _ = append(0, "a\nb\n", "create=true", id: "key")
+    eve = client("eve")
+    for (call, name) in [
+      ("follow?wait=301", "wait"),
+      ("follow?from=-1", "from"),
+      ("lines?limit=10001", "limit"),
+      ("lines?from=1&from=2", "from"),
+    ] {
+      expect complaint(eve.get("/logs/key/{call}")) == "400 bad_request {name}"
+    }
+
+    began = checkpoint().at
+    for call in ["lines?limit=10000", "follow?wait=300"] {
+      expect eve.get("/logs/key/{call}").status() == 200
+    }
+
+    expect checkpoint().at - began < 1000
+  })
+}
+
+test "a request's own faults are found before its log is looked up" with scenarios {
+  with_server(() => {
+    expect complaint(client("eve").get("/logs/build:42?x=1")) == "400 unknown_name x"
+
+    no_query = client("eve").get("/logs/job/search")
+    expect no_query.status() == 400 and no_query.text_at("error") == "bad_request"
+
+    encoded = append(0, "a\n", by: encoder("gzip"))
+    expect encoded.status() == 415 and encoded.text_at("error") == "bad_type"
+    expect complaint(append(0, "a\n", "finish=1", by: encoder("gzip"))) == "400 bad_request finish"
   })
 }
 

@@ -1,5 +1,6 @@
 // Following a log as it grows.
-import server/scenarios { Reply }
+import tasks
+import server/scenarios { Reply, wait }
 import ../main { with_server }
 import ./calls { append, client, create, finish, follow_during, listing }
 
@@ -61,5 +62,28 @@ test "a follower doesn't wait for an unfinished line that its last reply had no 
 
     (_, quiet_wait) = follow_during(query_after(rest), () => {})
     expect quiet_wait == 25s
+  })
+}
+
+test "one name can have 1,000 followers waiting, and each of them gets the next line"
+    with scenarios {
+  set_time_limit(120s)
+  with_server(() => {
+    _ = append(0, "a\n", "create=true")
+    follow = "/logs/job/follow?from=2&seen=2"
+    (replies, _) = tasks.all(
+      () => tasks.map_index(1000, _ => client("eve").get("{follow}&wait=60")),
+      () => {
+        wait(10s)
+        refused = client("eve").get("{follow}&wait=60")
+        expect refused.status() == 429 and refused.text_at("error") == "too_many"
+
+        other = client("bo").get("{follow}&wait=1")
+        expect other.status() == 200 and listing(other) == ""
+        expect append(2, "b\n").status() == 200
+      },
+    )
+
+    expect replies.all(reply => reply.status() == 200 and listing(reply) == "2:b\n")
   })
 }

@@ -46,6 +46,20 @@ test "a line that stops halfway, even inside a character, is served as far as it
   })
 }
 
+test "a carriage return doesn't end a line" with scenarios {
+  with_server(() => {
+    sent = append(0, "10%\r20%\rERROR\rdone\nok", "create=true")
+    expect ["size", "lines", "error_lines"].map(name => sent.int_at(name)) == [21, 2, 1]
+
+    read = lines()
+    expect listing(read) == "1:10%\r20%\rERROR\rdone\n2:ok"
+    expect read.json_at("entries.0.is_error") == "true"
+    expect read.json_at("entries.0.is_complete") == "true"
+    expect read.int_at("entries.1.offset") == 19
+    expect read.json_at("entries.1.is_complete") == "false"
+  })
+}
+
 test "a line that spans several pages is served whole" with scenarios {
   with_server(() => {
     _ = create()

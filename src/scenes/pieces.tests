@@ -2,8 +2,8 @@
 import tasks
 import server/scenarios { power_loss, start }
 import ../main { with_server }
-import ./calls { append, client, create, encoder, finish, lines, listing }
-import ./samples { gzipped_hello }
+import ./calls { append, client, create, encoder, finish, lines, listing, outcome }
+import ./samples { bar, gzipped_hello }
 
 test "a resent piece is appended once, even if it's cut differently" with scenarios {
   with_server(() => {
@@ -35,6 +35,24 @@ test "a piece that contradicts the log or leaves a hole is refused, with the siz
     expect append(Int.max_value(), "x").status() == 400
     expect client("ann").post("/logs/job/bytes", "x", :text).status() == 400
     expect append(6, "").int_at("size") == 6
+  })
+}
+
+test "a piece may have 1 MiB, and one with a byte more creates no log" with scenarios {
+  with_server(() => {
+    refused = append(0, bar(1_048_577), "create=true", id: "big")
+    expect refused.status() == 413 and refused.text_at("error") == "too_large"
+    expect client("eve").get("/logs/big").status() == 404
+    expect append(0, bar(1_048_576), "create=true", id: "big").status() == 201
+  })
+}
+
+test "an idempotency key is ignored, so each reply shows the log as it is" with scenarios {
+  with_server(() => {
+    keyed = client("ann").with_header("Idempotency-Key", "k1")
+    expect outcome(append(0, "a\n", "create=true", id: "key", by: keyed)) == "201 growing 2"
+    expect outcome(append(2, "b\n", id: "key", by: keyed)) == "200 growing 4"
+    expect outcome(append(0, "a\n", "create=true", id: "key", by: keyed)) == "200 growing 4"
   })
 }
 

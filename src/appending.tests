@@ -1,212 +1,31 @@
 // These tests send generated logs in generated pieces, and compare what's served with the model.
 import random
-import server/saved_state
 import ./job_log { Growth }
-import ./model { Rules }
-import ./policy { Wanted }
-import ./reading { Entry, Gap, Limits, Line }
+import ./model { Job, Rules }
+import ./reading { Entry, Limits }
 import ./replies
 import ./searching { Finding, Query }
-import ./state { State }
+import ./trials { Trial, any_output, any_rules, any_trial, ids, line_bytes }
 
-// What a job has done so far. The tests work out from this alone what its log should serve.
-data Job { id: Text, rules: Rules, output: List<u8> = [], is_finished: Bool = false }
-
-fn Job.expected(self) -> List<Entry> {
-  lines = model.split_lines(@output)
-  kept = model.survivors(lines, @rules)
-  var entries = List<Entry>(), offset = 0
-  for at, bytes in lines {
-    is_error = @rules.is_error(bytes)
-    if kept[at] {
-      entries.push(:line(Line { number: at + 1, offset, bytes, is_error }))
-    } else {
-      if entries.last() is not some(:gap(_)) {
-        entries.push(:gap(Gap {
-          first_line: at + 1,
-          last_line: at,
-          offset,
-          size: 0,
-          error_lines: 0,
-        }))
-      }
-
-      if edit entries.last() is some(:gap(gap)) {
-        gap.last_line += 1
-        gap.size += bytes.size
-        if is_error { gap.error_lines += 1 }
-      }
-    }
-
-    offset += bytes.size
-  }
-
-  entries
-}
-
-fn line_bytes(entries: [Entry]) -> Int {
-  entries.sum(entry => if entry is :line(line) { line.bytes.size } else { 0 })
-}
-
-fn Job.line_count(self) -> Int { model.split_lines(@output).size }
-
-fn Job.complete_lines(self) -> Int {
-  if @is_finished { @line_count() } else { @output.count(byte => byte == '\n') }
-}
-
-// Several logs in one store.
-type Trial { jobs: List<Job> = [], state: State = State {} }
-
-fn Trial.start(edit self, id: Str, rules: Rules, page_size: Int) {
-  wanted = Wanted {
-    allowance: rules.allowance,
-    opening_bytes: rules.opening,
-    ending_bytes: rules.ending,
-    error_markers: rules.markers.map(marker => marker),
-    ignore_markers: rules.ignored.map(marker => marker),
-    context_lines: rules.context,
-    context_after: rules.context_after.map(lines => lines),
-  }
-
-  policy = wanted.to_policy() catch e { panic("{e}") }
-  @state.logs.insert(id, JobLog("ann", policy, page_size))
-  @jobs.push(Job { id, rules })
-}
-
-fn Trial.log(self, id: Str) -> JobLog { @state.logs.get(id) else panic("the log was started") }
-
-// Changes a log as a route does, and expects that to break no rule.
-fn Trial.change<E>(edit self, id: Str, make_change: fn(edit JobLog, edit Pages) fails E) {
-  before = copy @state
-  var log = @log(id)
-  make_change(edit log, edit @state.pages)
-  @state.logs.put(id, log)
-
-  var tx = saved_state.fake_tx("ann", Moment.epoch())
-  saved_state.run_rules(before, @state, edit tx)
-  expect tx.broken_rule is none
-}
-
-fn Trial.send(edit self, id: Str, offset: Int, piece: [u8]) {
-  @change(id, (log, pages) => append(edit log, edit pages, id, offset, piece))
-}
-
-// Reads from a line to the end, an excerpt at a time, as a client would.
-fn Trial.served(
-  self,
-  job: Job,
-  from: Int = 1,
-  limits: Limits = Limits { entries: 1000 },
-) -> List<Entry> {
-  log = @log(job.id)
-  var entries = List<Entry>(), next = from
-  loop {
-    excerpt = reading.excerpt(log, @state.pages, job.id, next, limits)
-    expect excerpt.entries.size <= limits.entries
-    expect line_bytes(excerpt.entries[..max(excerpt.entries.size - 1, 0)]) < limits.bytes
-    for shown in replies.lines(log, excerpt).entries {
-      if shown is :line(line) {
-        expect line.is_complete == (line.number <= job.complete_lines())
-      }
-    }
-
-    entries.extend(excerpt.entries)
-    last = excerpt.entries.last() else return entries
-    if last.last_line() == log.line_count() {
-      expect excerpt.next == job.complete_lines() + 1
-      return entries
-    }
-
-    next = excerpt.next
-  }
-}
-
-fn Trial.check(self, job: Job) {
+fn check(trial: Trial, job: Job) {
   expected = job.expected()
-  expect @served(job) == expected
+  expect trial.served(job) == expected
 
   // The pages hold nothing but what's served.
   served_bytes = line_bytes(expected)
-  expect @state.pages.all().under(job.id).values().sum(stored => stored.size()) == served_bytes
+  expect trial.state.pages.all().under(job.id).values().sum(stored => stored.size()) == served_bytes
   expect served_bytes <= job.rules.allowance
 
-  summary = replies.summary(job.id, @log(job.id))
+  summary = replies.summary(job.id, trial.log(job.id))
   expect summary.kept_bytes == served_bytes and summary.size == job.output.size
   expect summary.lines == job.line_count()
   expect summary.error_lines == model.split_lines(job.output).count(it => job.rules.is_error(it))
 }
 
-// Markers may overlap, and "glo" is only in lines that are long.
-const marker_sets: List<List<Text>> = [["E!"], ["E!", "!E"], ["glo", "E!", "EE"], ["!", "E"], []]
-
-// These may come long before or after an error marker, overlap one, or be one.
-const ignored_sets: List<List<Text>> = [[], [], ["glo"], ["!E", "ng"], ["E!"]]
-
-fn any_rules(edit rng: random.Rng) -> Rules {
-  allowance = 1 + rng.below(80)
-  opening = rng.below(allowance / 2 + 1)
-  ending = rng.below(allowance - opening + 1)
-  markers = marker_sets[rng.below(marker_sets.size)]
-  ignored = ignored_sets[rng.below(ignored_sets.size)]
-  context_after = if rng.below(2) == 0 { none } else { some(rng.below(7)) }
-  Rules { allowance, opening, ending, context: rng.below(4), context_after, markers, ignored }
-}
-
-// Mostly short lines, with some errors, some halves of a marker and some lines that are very long.
-fn any_output(edit rng: random.Rng) -> List<u8> {
-  var output = List<u8>()
-  for _ in 0..rng.below(90) {
-    match rng.below(30) {
-      0 | 1 => output.extend("E!")
-      2 => output.extend("E")
-      3 => output.extend("!")
-      4 => output.extend("long".repeat(rng.below(15)))
-      5..=17 => output.push('\n')
-      else => output.push(u8(rng.below(256)))
-    }
-  }
-
-  output
-}
-
-// Each id begins with the one before, so their pages are next to each other in the store.
-const ids: List<Text> = ["job", "job-", "job-2"]
-
-// Sends the logs in turns, in pieces of any size, which often overlap, and finishes some of them.
-// Calls `after_each` after each piece and each finish.
-fn any_trial(edit rng: random.Rng, after_each: fn(Trial, Job)) -> Trial {
-  var trial = Trial {}, outputs = List<List<u8>>()
-  for id in ids {
-    trial.start(id, any_rules(edit rng), page_size: 1 + rng.below(24))
-    outputs.push(any_output(edit rng))
-  }
-
-  largest_piece = rng.choice([2, 10, 200]) else panic("there are choices")
-  var running = List.filled_by(ids.size, at => at)
-  while rng.choice(running) is some(at) {
-    var job = copy trial.jobs[at]
-    sent = job.output.size
-    if sent < outputs[at].size {
-      offset = if rng.below(3) == 0 { rng.below(sent + 1) } else { sent }
-      job.output.extend(outputs[at][sent..].first_items(rng.below(largest_piece + 1)))
-      trial.send(job.id, offset, job.output[offset..])
-    } else {
-      running.retain(other => other != at)
-      job.is_finished = rng.below(2) == 0
-      if job.is_finished { trial.change(job.id, (log, _) => finish(edit log, sent)) }
-    }
-
-    after_each(trial, job)
-    trial.jobs[at] = job
-  }
-
-  trial
-}
-
 test "after every piece, the lines and the gaps are the model's" (seed: u64) {
   var rng = random.new(seed)
-  trial = any_trial(edit rng, (so_far, job) => so_far.check(job))
-  for job in trial.jobs { trial.check(job) }
+  trial = any_trial(edit rng, (so_far, job) => check(so_far, job))
+  for job in trial.jobs { check(trial, job) }
 }
 
 test "reading from any line, in excerpts of any size, skips and repeats nothing" (seed: u64) {
@@ -271,7 +90,7 @@ test "a piece with one wrong byte is refused just if that byte survives" (seed: 
     }
   }
 
-  for any_job in trial.jobs { trial.check(any_job) }
+  for any_job in trial.jobs { check(trial, any_job) }
 }
 
 // This doesn't use the model's trimming, in case its rules are wrong too.
@@ -328,13 +147,13 @@ test "a log whose errors are all ignored is served like one that has no markers"
 }
 
 // Earlier versions stored the same rows, but let a line push out others for all of its bytes.
-fn Trial.store_by_old_rule(edit self, id: Str, output: [u8]) {
-  var log = @log(id), ends = List<trimming.LooseEnd>()
+fn store_by_old_rule(edit trial: Trial, id: Str, output: [u8]) {
+  var log = trial.log(id), ends = List<trimming.LooseEnd>()
   growth = Growth { ..log.extend(output), long_lines: [] }
-  placing.add_fragments(log, edit @state.pages, id, growth.fragments)
-  drops = trimming.choose_drops(log, @state.pages, id, growth)
-  trimming.trim(edit log, edit @state.pages, id, drops, edit ends)
-  @state.logs.put(id, log)
+  placing.add_fragments(log, edit trial.state.pages, id, growth.fragments)
+  drops = trimming.choose_drops(log, trial.state.pages, id, growth)
+  trimming.trim(edit log, edit trial.state.pages, id, drops, edit ends)
+  trial.state.logs.put(id, log)
 }
 
 test "a long line that was stored by the old rule stays while it fits, and pushes out no more" {
@@ -350,7 +169,7 @@ test "a long line that was stored by the old rule stays while it fits, and pushe
   rules = Rules { allowance: 40, opening: 4, ending: 20, context: 1, markers: [] }
   trial.start("job", rules, page_size: 16)
   output = "abc\n".repeat(12) + "x".repeat(stored)
-  trial.store_by_old_rule("job", output)
+  store_by_old_rule(edit trial, "job", output)
   trial.send("job", output.size, piece)
 
   served = trial.served(Job { id: "job", rules, output: concat([output, piece]) })
@@ -370,50 +189,17 @@ fn any_query(edit rng: random.Rng) -> Query {
   }
 }
 
-fn Job.meets(self, query: Query, line: [u8]) -> Bool {
-  if query.only_errors and not @rules.is_error(line) { return false }
-
-  text = query.text else return true
-  for start in 0..line.size {
-    part = line[start..].first_items(text.size)
-    if part == text.bytes or (query.ignores_case and part.equals_no_case_ascii(text)) {
-      return true
-    }
-  }
-
-  false
-}
-
-// All that a search should give, from line 1 and with no limit.
-fn Job.expected_findings(self, query: Query) -> List<Finding> {
-  entries = @expected()
-  var findings = List<Finding>(), near = Set<Int>()
-  for entry in entries {
-    if entry is :line(line) and @meets(query, line.bytes) {
-      for number in line.number - query.context..=line.number + query.context { near.add(number) }
-    }
-  }
-
-  for entry in entries {
-    is_near = near.any(number => entry.first_line() <= number <= entry.last_line())
-    is_match = entry is :line(line) and @meets(query, line.bytes)
-    may_hide = entry is :gap(gap) and not (query.only_errors and gap.error_lines == 0)
-    if is_match or is_near or may_hide { findings.push(Finding { entry, is_match }) }
-  }
-
-  findings
-}
-
 // Pages from a line to the end, with any limits, and checks where each reply stops.
-fn Trial.found(self, edit rng: random.Rng, job: Job, query: Query, from: Int) -> List<Finding> {
-  log = @log(job.id)
-  kept = @served(job).filter(entry => entry is :line(_)).map(entry => entry.first_line())
+fn found(trial: Trial, edit rng: random.Rng, job: Job, query: Query, from: Int) -> List<Finding> {
+  log = trial.log(job.id)
+  kept = trial.served(job).filter(entry => entry is :line(_)).map(entry => entry.first_line())
   var findings = List<Finding>(), next = from
   loop {
     limits = Limits { entries: 1 + rng.below(6), bytes: 1 + rng.below(30) }
     max_lines = 1 + rng.below(12)
     first_batch = 1 + rng.below(4)
-    reply = searching.search(log, @state.pages, job.id, query, next, limits, max_lines, first_batch)
+    reply =
+      searching.search(log, trial.state.pages, job.id, query, next, limits, max_lines, first_batch)
     entries = reply.findings.map(finding => finding.entry)
     expect entries.size <= limits.entries
     expect line_bytes(entries[..max(entries.size - 1, 0)]) < limits.bytes
@@ -442,7 +228,7 @@ test "a search from any line, in replies of any size, finds what the model does"
     query = any_query(edit rng)
     expected = job.expected_findings(query)
     for from in 1..job.line_count() + 3 {
-      expect trial.found(edit rng, job, query, from)
+      expect found(trial, edit rng, job, query, from)
         == expected.filter(finding => finding.entry.last_line() >= from)
     }
   }
@@ -456,7 +242,7 @@ test "each line that meets a search comes back once, as a match or in a gap, and
   trial = any_trial(edit rng, (_, _) => {})
   for job in trial.jobs {
     query = any_query(edit rng)
-    findings = trial.found(edit rng, job, query, 1)
+    findings = found(trial, edit rng, job, query, 1)
     for at, line in model.split_lines(job.output) {
       covering = findings.filter(it => it.entry.first_line() <= at + 1 <= it.entry.last_line())
       if job.meets(query, line) {

@@ -1,5 +1,8 @@
-// A slow, plain version of trimming, written from README.md's words. It looks at a whole log at
-// once, and shares no code with the service, which only ever sees the next piece.
+// A slow, plain version of trimming, reading and searching, written from README.md's words. It
+// looks at a whole log at once, where the service only ever sees the next piece. It takes the types
+// of its questions and answers from the service, and none of the logic.
+import ./reading { Entry, Gap, Line }
+import ./searching { Finding, Query }
 
 pub data Rules {
   allowance: Int,
@@ -91,4 +94,80 @@ fn keep_within(edit kept: List<Bool>, lines: [List<u8>], wanted: Int, limit: Int
 
   if total <= limit { kept[wanted] = true }
   kept[wanted]
+}
+
+// What a job has done so far. The tests work out from this alone what its log should serve.
+pub data Job { id: Text, rules: Rules, output: List<u8> = [], is_finished: Bool = false }
+
+pub fn Job.line_count(self) -> Int { split_lines(@output).size }
+
+pub fn Job.complete_lines(self) -> Int {
+  if @is_finished { @line_count() } else { @output.count(byte => byte == '\n') }
+}
+
+// All the lines and gaps that the job's log should serve.
+pub fn Job.expected(self) -> List<Entry> {
+  lines = split_lines(@output)
+  kept = survivors(lines, @rules)
+  var entries = List<Entry>(), offset = 0
+  for at, bytes in lines {
+    is_error = @rules.is_error(bytes)
+    if kept[at] {
+      entries.push(:line(Line { number: at + 1, offset, bytes, is_error }))
+    } else {
+      if entries.last() is not some(:gap(_)) {
+        entries.push(:gap(Gap {
+          first_line: at + 1,
+          last_line: at,
+          offset,
+          size: 0,
+          error_lines: 0,
+        }))
+      }
+
+      if edit entries.last() is some(:gap(gap)) {
+        gap.last_line += 1
+        gap.size += bytes.size
+        if is_error { gap.error_lines += 1 }
+      }
+    }
+
+    offset += bytes.size
+  }
+
+  entries
+}
+
+pub fn Job.meets(self, query: Query, line: [u8]) -> Bool {
+  if query.only_errors and not @rules.is_error(line) { return false }
+
+  text = query.text else return true
+  for start in 0..line.size {
+    part = line[start..].first_items(text.size)
+    if part == text.bytes or (query.ignores_case and part.equals_no_case_ascii(text)) {
+      return true
+    }
+  }
+
+  false
+}
+
+// All that a search should give, from line 1 and with no limit.
+pub fn Job.expected_findings(self, query: Query) -> List<Finding> {
+  entries = @expected()
+  var findings = List<Finding>(), near = Set<Int>()
+  for entry in entries {
+    if entry is :line(line) and @meets(query, line.bytes) {
+      for number in line.number - query.context..=line.number + query.context { near.add(number) }
+    }
+  }
+
+  for entry in entries {
+    is_near = near.any(number => entry.first_line() <= number <= entry.last_line())
+    is_match = entry is :line(line) and @meets(query, line.bytes)
+    may_hide = entry is :gap(gap) and not (query.only_errors and gap.error_lines == 0)
+    if is_match or is_near or may_hide { findings.push(Finding { entry, is_match }) }
+  }
+
+  findings
 }

@@ -6,6 +6,7 @@ import ./job_log { Status }
 import ./model { Rules }
 import ./placing
 import ./policy { Wanted }
+import ./trials
 
 const first_page = ("job", 0)
 
@@ -225,15 +226,7 @@ test "of the ways to trim after a piece of one line, the rules allow just the mo
   var rng = random.new(seed), output = List<u8>(), before = State {}
   ending = rng.below(21)
   rules = Rules { allowance: 24, opening: 4, ending, context: 1, markers: ["!"] }
-  wanted = Wanted {
-    allowance: 24,
-    opening_bytes: 4,
-    ending_bytes: ending,
-    context_lines: 1,
-    error_markers: ["!"],
-  }
-
-  var log = JobLog("ann", wanted.to_policy())
+  var log = trials.new_log(rules)
   appending.append(edit log, edit before.pages, "job", 0, "a\n")
   output.extend("a\n")
   for _ in 0..12 {

@@ -2,9 +2,10 @@
 // that it goes by with those in a plain walk over all of the log's pages.
 import random
 import ./appending
+import ./model { Rules }
 import ./placing
-import ./policy { Wanted }
 import ./state { State }
+import ./trials { any_rules, new_log }
 
 fn unpinned_lines(pages: Pages, id: Str) -> List<StoredLine> {
   var sizes = Map<Int, Int>()
@@ -46,19 +47,10 @@ fn check_sizes(take log: JobLog, take pages: Pages, id: Str, piece: [u8]) -> Lis
   left
 }
 
+// A log in which the lines of `any_piece` that have a "!" are errors.
 fn any_log(edit rng: random.Rng) -> JobLog {
-  allowance = 1 + rng.below(60)
-  opening = rng.below(allowance / 2 + 1)
-  wanted = Wanted {
-    allowance,
-    opening_bytes: opening,
-    ending_bytes: rng.below(allowance - opening + 1),
-    error_markers: ["!"],
-    context_lines: rng.below(3),
-    context_after: rng.below(3),
-  }
-
-  JobLog("ann", wanted.to_policy(), page_size: 1 + rng.below(24))
+  rules = Rules { ..any_rules(edit rng), markers: ["!"], ignored: [] }
+  new_log(rules, page_size: 1 + rng.below(24))
 }
 
 fn any_piece(edit rng: random.Rng) -> Text {

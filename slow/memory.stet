@@ -4,7 +4,7 @@
 //     PROGRAM=tmp/main DATA=tmp/slow PORT=8095 URL=http://127.0.0.1:8095 stet run slow/memory.stet
 import exec
 import web
-import /test/largest { append, check, create, max_allowance, max_piece, send_all }
+import /test/built_server { append, check, create, max_allowance, max_piece, send_all }
 
 fn blank_lines(count: Int) -> Text { "\n".repeat(count) }
 
@@ -62,8 +62,8 @@ fn send_in_halves(api: web.Client, offset: Int, piece: [u8]) -> Int {
 }
 
 fn main() {
-  api = largest.runner_client()
-  var server = largest.start()
+  api = built_server.runner_client()
+  var server = built_server.start()
   try_most_rewritten_lines(api)
   try_blank_lines(api)
   try_longest_lines(api)

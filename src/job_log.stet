@@ -1,7 +1,7 @@
 // What's known about one log, apart from its bytes.
 import server/store
 import ./ending { Drops, LongLine }
-import ./markers { Search }
+import ./markers { MarkerScan }
 import ./output { has_bytes, line_at, lines_in, lines_of_part, newline_starts_line, starts_line }
 import ./page { Boundary, Fragment, LineNumber, Page, Place, is_run, offset_of, page_of }
 import ./pins { Pins }
@@ -23,16 +23,16 @@ pub type JobLog {
   pub readonly size: Size = 0,  // Every byte that was ever appended.
   pub readonly kept_bytes: Size = 0,
   ended_lines: Size = 0,
-  open_line_size: Size = 0,  // The bytes since the last newline.
+  pub readonly open_line_size: Size = 0,  // The bytes since the last newline.
   ended_errors: Size = 0,
-  marker_search: Search = Search(),  // In the bytes since the last newline.
+  marker_scan: MarkerScan = MarkerScan(),  // In the bytes since the last newline.
   pins: Pins = Pins(),
   last_dropped_line: LineNumber? = none,
 }
   // The opening and the passages always leave the ending its share.
   claim @pins.bytes + @policy.ending_bytes <= @policy.allowance
 
-pub JobLog is store.Row
+pub JobLog is store.Row { marker_scan as "marker_search" }
 
 // Tests pass a small `page_size`, so that short logs span many pages.
 pub fn JobLog.new(runner: Str, policy: Policy, page_size: PageSize = 8192) -> JobLog {
@@ -51,12 +51,10 @@ pub fn JobLog.line_count(self) -> Int {
 }
 
 pub fn JobLog.error_count(self) -> Int {
-  @ended_errors + if @marker_search.is_error() { 1 } else { 0 }
+  @ended_errors + if @marker_scan.is_error() { 1 } else { 0 }
 }
 
 pub fn JobLog.pinned_bytes(self) -> Size { @pins.bytes }
-
-pub fn JobLog.open_line_bytes(self) -> Size { @open_line_size }
 
 // How many lines can't grow any more. That includes a finished log's last, even with no newline.
 pub fn JobLog.complete_lines(self) -> Int {
@@ -82,11 +80,11 @@ pub fn JobLog.finish(edit self) { @status = :finished }
 // Marks the log as deleted, and counts `removed` as gone from its pages.
 pub fn JobLog.delete(edit self, removed: Size) {
   // None of the job's output is left in the log's own row.
-  claim @marker_search == Search()
+  claim @marker_scan == MarkerScan()
 
   @status = :deleted
   @kept_bytes -= removed
-  @marker_search = Search()  // It holds some of the last line.
+  @marker_scan = MarkerScan()  // It holds some of the last line.
 }
 
 // The number of the page that covers `offset`.
@@ -194,13 +192,13 @@ spec fn is_in_one_page(fragment: Fragment, page_size: PageSize) -> Bool {
 }
 
 fn JobLog.add_part(edit self, part: [u8]) -> Fragment {
-  @marker_search.add(@policy.error_markers, @policy.ignore_markers, part)
+  @marker_scan.add(@policy.error_markers, @policy.ignore_markers, part)
   fragment = Fragment {
     offset: @size,
     line: @ended_lines + 1,
     bytes: part,
     errors_before: @ended_errors,
-    is_error: @marker_search.is_error(),
+    is_error: @marker_scan.is_error(),
   }
 
   @size += part.size
@@ -219,11 +217,11 @@ fn JobLog.long_open_line(self) -> LongLine? {
 
 // Returns how many bytes at the end of the log to pin.
 fn JobLog.end_line(edit self) -> Size {
-  pinned = @pins.add_line(@policy, @open_line_size, @marker_search.is_error())
+  pinned = @pins.add_line(@policy, @open_line_size, @marker_scan.is_error())
   @ended_lines += 1
   @ended_errors = @error_count()
   @open_line_size = 0
-  @marker_search = Search()
+  @marker_scan = MarkerScan()
   pinned
 }
 

@@ -85,7 +85,7 @@ fn find_losses(was: JobLog, log: JobLog, pages: Pages, id: Str) -> List<Loss> {
   }
 
   if reached.offset > was.size {
-    line_start = Boundary { offset: was.size - was.open_line_bytes(), lines: was.complete_lines() }
+    line_start = Boundary { offset: was.size - was.open_line_size, lines: was.complete_lines() }
     losses.push(loss_between(line_start, reached, kept, room))
   }
 
@@ -198,7 +198,7 @@ fn LogChange.needed_by_last_line(self) -> Int {
   }
 
   was_open = @last_line_growth == @after.size - @before.size
-  size = @last_line_growth + if was_open { @before.open_line_bytes() } else { 0 }
+  size = @last_line_growth + if was_open { @before.open_line_size } else { 0 }
   room = @after.policy.allowance - @after.pinned_bytes()
   @after.kept_bytes - max(size - @most_space(room), 0)
 }

@@ -2,21 +2,21 @@ test "the longest marker is found wherever its line is cut" {
   marker = "<" + "=".repeat(62) + ">"
   line = "before {marker} after\n".bytes
   cut = each(0..line.size)
-  var search = Search()
-  search.add(["other", marker], [], line[..cut])
-  expect search.is_error() == (cut >= 7 + 64)
+  var scan = MarkerScan()
+  scan.add(["other", marker], [], line[..cut])
+  expect scan.is_error() == (cut >= 7 + 64)
 
-  search.add(["other", marker], [], line[cut..])
-  expect search.is_error()
+  scan.add(["other", marker], [], line[cut..])
+  expect scan.is_error()
 }
 
-test "a search by parts agrees with a search of the whole line" (parts: List<List<Bool>>) {
-  var search = Search(), line = List<u8>()
+test "a scan by parts agrees with a scan of the whole line" (parts: List<List<Bool>>) {
+  var scan = MarkerScan(), line = List<u8>()
   for part in parts {
     bytes: List<u8> = part.map(is_a => if is_a { u8('a') } else { u8('b') })
-    search.add(["abba", "bbb"], [], bytes)
+    scan.add(["abba", "bbb"], [], bytes)
     line.extend(bytes)
-    expect search.is_error() == (line.contains("abba") or line.contains("bbb"))
+    expect scan.is_error() == (line.contains("abba") or line.contains("bbb"))
   }
 }
 
@@ -24,10 +24,10 @@ test "the longest ignore marker is found wherever its line is cut, on either sid
   marker = "<" + "=".repeat(62) + ">"
   line = each("ERROR {marker} after\n", "first {marker} ERROR\n")
   cut = each(0..line.size)
-  var search = Search()
-  search.add(["ERROR"], ["other", marker], line.bytes[..cut])
-  expect search.is_error() == (line.starts_with("ERROR") and 5 <= cut < 6 + 64)
+  var scan = MarkerScan()
+  scan.add(["ERROR"], ["other", marker], line.bytes[..cut])
+  expect scan.is_error() == (line.starts_with("ERROR") and 5 <= cut < 6 + 64)
 
-  search.add(["ERROR"], ["other", marker], line.bytes[cut..])
-  expect not search.is_error()
+  scan.add(["ERROR"], ["other", marker], line.bytes[cut..])
+  expect not scan.is_error()
 }

@@ -5,13 +5,14 @@ import ./output { has_bytes, line_at }
 pub type LineNumber = Int where 1 <= it
 
 // The part of one line that lies in one page. It carries its own offset and line number, so
-// removing other fragments can't move it.
+// removing other fragments can't move it. A later fragment may bring an error marker or an ignore
+// marker, so only a line's last one says whether it's an error.
 pub data Fragment {
   offset: Size,
   line: LineNumber,
   bytes: List<u8>,
   errors_before: Size,  // How many earlier lines are errors, whether or not they survive.
-  is_error: Bool,       // Whether the line has a marker by the end of this fragment.
+  is_error: Bool,       // Whether the line is an error, going by its bytes so far.
   is_pinned: Bool = false,
 }
 

@@ -41,7 +41,7 @@ pub fn open_end(log: JobLog, pages: Pages, id: Str) -> List<LooseEnd> {
     }
   }
 
-  if log.open_line_bytes() == 0 { return [] }
+  if log.open_line_size == 0 { return [] }
 
   last_page = pages.get((id, log.page_at(log.size - 1))) else Page {}
   if last_page.fragments.last()?.end() == log.size { return [] }

@@ -76,7 +76,7 @@ pub fn append(edit log: JobLog, edit pages: Pages, id: Str, offset: Size, piece:
   placing.pin_stored(log, edit pages, id, growth.pin_from, stored_size)
   placing.add_fragments(log, edit pages, id, growth.fragments)
   drops = trimming.choose_drops(log, pages, id, growth)
-  trimming.trim(edit log, edit pages, id, drops, edit loose_ends)
+  trimming.trim_log(edit log, edit pages, id, drops, edit loose_ends)
   trimming.check_freed(log, drops)
   trimming.check_loose_ends(loose_ends, log, pages, id)
 

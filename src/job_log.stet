@@ -87,6 +87,12 @@ pub fn JobLog.delete(edit self, removed: Size) {
   @marker_scan = MarkerScan()  // It holds some of the last line.
 }
 
+// Counts a fragment that trimming has taken out of the log's pages.
+pub fn JobLog.count_dropped(edit self, fragment: Fragment) {
+  @kept_bytes -= fragment.bytes.size
+  @last_dropped_line = fragment.line
+}
+
 // The number of the page that covers `offset`.
 pub fn JobLog.page_at(self, offset: Int) -> Int {
   claim if offset >= 0 { result == page_of(offset, @page_size) }
@@ -245,45 +251,4 @@ pub fn JobLog.first_drops(self, fragments: [Fragment]) -> Drops {
   }
 
   drops
-}
-
-// Takes the dropped lines out of a page. It has to be given the pages in order.
-pub fn JobLog.trim(edit self, stored: Page, drops: Drops) -> Page {
-  // What survives is untouched, and is just what's pinned or wasn't chosen to go.
-  claim every fragment in result.fragments {
-    stored.fragments.has(fragment) and (fragment.is_pinned or not drops.has(fragment.line))
-  }
-
-  claim every fragment in stored.fragments {
-    if fragment.is_pinned or not drops.has(fragment.line) { result.fragments.has(fragment) }
-  }
-
-  claim every output: List<u8>, place: Place {
-    if stored.is_part_of(output, place) { result.is_part_of(output, place) }
-  }
-
-  claim every output: List<u8>, place: Place, at: Int {
-    if stored.is_part_of(output, place) and stored.has_offset(at) {
-      result.has_offset(at) or drops.has(line_at(output, at))
-    }
-  }
-
-  claim @kept_bytes == old @kept_bytes - stored.size() + result.size()
-
-  var survivors = List<Fragment>()
-  for done, fragment in stored.fragments {
-    invariant @kept_bytes
-      == old @kept_bytes
-        - stored.fragments[..done].sum(it => it.bytes.size)
-        + survivors.sum(it => it.bytes.size)
-
-    if drops.has(fragment.line) and not fragment.is_pinned {
-      @kept_bytes -= fragment.bytes.size
-      @last_dropped_line = fragment.line
-    } else {
-      survivors.push(fragment)
-    }
-  }
-
-  Page { fragments: survivors }
 }

@@ -135,20 +135,24 @@ test "a log counts its own pages, and what's pinned in them" {
   expect broken_between(before, after).contains("kept_bytes")
 }
 
+// Takes what's stored of these lines out of the log, whether or not trimming would.
+fn drop_lines(edit log: JobLog, edit pages: Pages, lines: [Int]) {
+  edit_page(edit pages, stored => {
+    for fragment in stored.fragments {
+      if lines.has(fragment.line) { log.count_dropped(fragment) }
+    }
+
+    stored.fragments.retain(fragment => not lines.has(fragment.line))
+  })
+}
+
 // Appends `piece`, and drops the given lines in place of those that trimming would.
 fn append_dropping(edit log: JobLog, edit pages: Pages, lines: [Int], piece: [u8]) {
   stored_size = log.size
   growth = log.extend(piece)
   placing.pin_stored(log, edit pages, "job", growth.pin_from, stored_size)
   placing.add_fragments(log, edit pages, "job", growth.fragments)
-  edit_page(edit pages, stored => {
-    size = stored.size()
-    stored.fragments.retain(fragment => not lines.has(fragment.line))
-
-    // That's the only way to correct `kept_bytes` from outside, and it leaves the log finished.
-    log.delete(size - stored.size())
-    log.finish()
-  })
+  drop_lines(edit log, edit pages, lines)
 }
 
 fn broken_by_dropping(lines: [Int], piece: Str, more_lines: Str = "") -> Text {
@@ -183,15 +187,10 @@ test "lines that aren't too long are dropped oldest first" {
 }
 
 test "the ending doesn't begin in the middle of a line" {
-  broken = broken_by(
-    more_lines: "cccccc",
-    make_edit: (log, pages) => edit_page(edit pages, stored => {
-      stored.fragments.truncate(1)
-      stored.fragments.extend(log.extend("cccc").fragments)
-      log.delete(9)
-      log.finish()
-    }),
-  )
+  broken = broken_by(more_lines: "cccccc", make_edit: (log, pages) => {
+    drop_lines(edit log, edit pages, [2, 3])
+    edit_page(edit pages, stored => stored.fragments.extend(log.extend("cccc").fragments))
+  })
 
   expect broken.contains("oldest first")
 }
@@ -213,9 +212,7 @@ test "only a line that's too long leaves a gap in the ending, and it pushes out 
 
 test "a line that's too long isn't kept in part" {
   broken = broken_by(more_lines: "c", make_edit: (log, _) => {
-    _ = log.extend("123456789")
-    log.delete(9)
-    log.finish()
+    for fragment in log.extend("123456789").fragments { log.count_dropped(fragment) }
   })
 
   expect broken.contains("oldest first")

@@ -3,7 +3,7 @@ import ./contents { holds_bytes, is_kept, is_whole, leaves_other_logs }
 import ./ending { Drops, StoredLine }
 import ./job_log { Growth, JobLog }
 import ./output { line_at }
-import ./page { LineNumber, Page, Place, page_of }
+import ./page { Fragment, LineNumber, Page, Place, page_of }
 import ./state { Pages }
 
 // Part of `line` is gone, so the page with this number mustn't be left with any of it.
@@ -89,7 +89,13 @@ fn oldest_lines(pages: Pages, id: Str, drops: Drops, bytes: Int) -> List<StoredL
 
 // Takes the dropped lines out of the pages. Adds a loose end wherever one may go on in another
 // page.
-pub fn trim(edit log: JobLog, edit pages: Pages, id: Str, drops: Drops, edit ends: List<LooseEnd>) {
+pub fn trim_log(
+  edit log: JobLog,
+  edit pages: Pages,
+  id: Str,
+  drops: Drops,
+  edit ends: List<LooseEnd>,
+) {
   claim leaves_other_logs(pages, old pages, id)
   claim every output: List<u8> {
     if holds_bytes(old log, old pages, id, output) {
@@ -128,7 +134,7 @@ pub fn trim(edit log: JobLog, edit pages: Pages, id: Str, drops: Drops, edit end
     [(_, number)] = trimmable.limit(1).keys() else return
     key = (id, number)
     oldest = pages.get(key) else panic("the index has only this log's pages under its id")
-    trimmed = log.trim(oldest, drops)
+    trimmed = trim_page(edit log, oldest, drops)
     from = number + 1
     if trimmed.fragments.size == oldest.fragments.size {
       // The oldest lines are gone, so any others are among the too long ones' pages.
@@ -157,8 +163,48 @@ pub fn trim(edit log: JobLog, edit pages: Pages, id: Str, drops: Drops, edit end
   }
 }
 
-// A proof can't tell that the index led to each page just once. So this checks that `trim` freed
-// the very bytes that `choose_drops` counted on, and the proof shows that those are enough.
+// Returns what's left of a page without the dropped lines. It has to be given the pages in order.
+fn trim_page(edit log: JobLog, stored: Page, drops: Drops) -> Page {
+  // What survives is untouched, and is just what's pinned or wasn't chosen to go.
+  claim every fragment in result.fragments {
+    stored.fragments.has(fragment) and (fragment.is_pinned or not drops.has(fragment.line))
+  }
+
+  claim every fragment in stored.fragments {
+    if fragment.is_pinned or not drops.has(fragment.line) { result.fragments.has(fragment) }
+  }
+
+  claim every output: List<u8>, place: Place {
+    if stored.is_part_of(output, place) { result.is_part_of(output, place) }
+  }
+
+  claim every output: List<u8>, place: Place, at: Int {
+    if stored.is_part_of(output, place) and stored.has_offset(at) {
+      result.has_offset(at) or drops.has(line_at(output, at))
+    }
+  }
+
+  claim log.kept_bytes == old log.kept_bytes - stored.size() + result.size()
+
+  var survivors = List<Fragment>()
+  for done, fragment in stored.fragments {
+    invariant log.kept_bytes
+      == old log.kept_bytes
+        - stored.fragments[..done].sum(it => it.bytes.size)
+        + survivors.sum(it => it.bytes.size)
+
+    if drops.has(fragment.line) and not fragment.is_pinned {
+      log.count_dropped(fragment)
+    } else {
+      survivors.push(fragment)
+    }
+  }
+
+  Page { fragments: survivors }
+}
+
+// A proof can't tell that the index led to each page just once. So this checks that `trim_log`
+// freed the very bytes that `choose_drops` counted on, and the proof shows that those are enough.
 pub fn check_freed(log: JobLog, drops: Drops) {
   claim if drops.fits_until >= log.size { log.kept_bytes <= log.policy.allowance }
 

@@ -136,7 +136,7 @@ fn store_by_old_rule(edit trial: Trial, id: Str, output: [u8]) {
   growth = Growth { ..log.extend(output), long_lines: [] }
   placing.add_fragments(log, edit trial.state.pages, id, growth.fragments)
   drops = choose_drops(log, trial.state.pages, id, growth)
-  trim(edit log, edit trial.state.pages, id, drops, edit ends)
+  trim_log(edit log, edit trial.state.pages, id, drops, edit ends)
   trial.state.logs.put(id, log)
 }
 

@@ -1,5 +1,6 @@
 // Adding a runner's piece to a log's pages.
 import ./contents { holds, is_kept, leaves_other_logs }
+import ./drops { choose_drops }
 import ./job_log { JobLog }
 import ./output { has_bytes, line_at }
 import ./placing
@@ -75,7 +76,7 @@ pub fn append(edit log: JobLog, edit pages: Pages, id: Str, offset: Size, piece:
   growth = log.extend(piece[repeated..])
   placing.pin_stored(log, edit pages, id, growth.pin_from, stored_size)
   placing.add_fragments(log, edit pages, id, growth.fragments)
-  drops = trimming.choose_drops(log, pages, id, growth)
+  drops = choose_drops(log, pages, id, growth)
   trimming.trim_log(edit log, edit pages, id, drops, edit loose_ends)
   trimming.check_freed(log, drops)
   trimming.check_loose_ends(loose_ends, log, pages, id)

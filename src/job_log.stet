@@ -1,6 +1,6 @@
 // What's known about one log, apart from its bytes.
 import server/store
-import ./ending { Drops, LongLine }
+import ./drops as ending { LongLine }
 import ./markers { MarkerScan }
 import ./output { has_bytes, line_at, lines_in, lines_of_part, newline_starts_line, starts_line }
 import ./page { Boundary, Fragment, LineNumber, Page, Place, is_run, offset_of, page_of }
@@ -27,7 +27,7 @@ pub type JobLog {
   ended_errors: Size = 0,
   marker_scan: MarkerScan = MarkerScan(),  // In the bytes since the last newline.
   pins: Pins = Pins(),
-  last_dropped_line: LineNumber? = none,
+  pub readonly last_dropped_line: LineNumber? = none,  // Any more of it is dropped as it comes.
 }
   // The opening and the passages always leave the ending its share.
   claim @pins.bytes + @policy.ending_bytes <= @policy.allowance
@@ -234,21 +234,4 @@ fn JobLog.end_line(edit self) -> Size {
 // Whether `line` is the one that was dropped last, so that any more of it will be too.
 pub spec fn JobLog.dropped_last(self, line: Int) -> Bool {
   @last_dropped_line is some(dropped) and dropped == line
-}
-
-// What has to go of the log's new fragments, whatever room there is: once part of a line is
-// dropped, so is the rest.
-pub fn JobLog.first_drops(self, fragments: [Fragment]) -> Drops {
-  claim result.fits_until >= @size + @policy.allowance - @kept_bytes
-  claim every line: LineNumber {
-    if result.has(line) { @dropped_last(line) }
-  }
-
-  var drops = Drops(fits_until: @size - (@kept_bytes - @policy.allowance))
-  for fragment in fragments {
-    if @last_dropped_line != fragment.line { break }
-    drops.add_too_long(fragment.line, fragment.offset, fragment.bytes.size)
-  }
-
-  drops
 }

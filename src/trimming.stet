@@ -1,9 +1,10 @@
-// Dropping lines from a log's pages, until it's within its allowance.
+// Taking the lines that were chosen to go out of a log's pages, and checking that none is left in
+// part.
 import ./contents { holds_bytes, is_kept, is_whole, leaves_other_logs }
-import ./ending { Drops, StoredLine }
-import ./job_log { Growth, JobLog }
+import ./drops as ending { Drops }
+import ./job_log { JobLog }
 import ./output { line_at }
-import ./page { Fragment, LineNumber, Page, Place, page_of }
+import ./page { Fragment, Page, Place, page_of }
 import ./state { Pages }
 
 // Part of `line` is gone, so the page with this number mustn't be left with any of it.
@@ -46,45 +47,6 @@ pub fn open_end(log: JobLog, pages: Pages, id: Str) -> List<LooseEnd> {
   last_page = pages.get((id, log.page_at(log.size - 1))) else Page {}
   if last_page.fragments.last()?.end() == log.size { return [] }
   [LooseEnd { page: log.page_at(log.size), line: log.line_count() }]
-}
-
-// Chooses the lines to drop, once the log has counted its growth and the pages have it.
-pub fn choose_drops(log: JobLog, pages: Pages, id: Str, growth: Growth) -> Drops {
-  // It drops enough, and begins on no line while the log is within its allowance.
-  claim result.fits_until >= log.size
-  claim if log.kept_bytes <= log.policy.allowance {
-    every line: LineNumber {
-      if result.has(line) { log.dropped_last(line) }
-    }
-  }
-
-  var drops = log.first_drops(growth.fragments)
-  if drops.fits_until < log.size {
-    oldest = oldest_lines(pages, id, drops, log.size - drops.fits_until)
-    drops.fit(oldest, growth.long_lines, log.size)
-  }
-
-  drops
-}
-
-// The first lines that are neither pinned nor dropped yet, as many as it takes to have `bytes`.
-fn oldest_lines(pages: Pages, id: Str, drops: Drops, bytes: Int) -> List<StoredLine> {
-  var lines = List<StoredLine>(), total = 0
-  for row in pages.all_with_key(it => it.trimmable, id) {
-    for fragment in row.value().fragments {
-      if fragment.is_pinned or drops.has(fragment.line) { continue }
-      if edit lines.last() is some(last) and last.number == fragment.line {
-        last.size += fragment.bytes.size
-      } else {
-        if total >= bytes { return lines }
-        lines.push(StoredLine { number: fragment.line, size: fragment.bytes.size })
-      }
-
-      total += fragment.bytes.size
-    }
-  }
-
-  lines
 }
 
 // Takes the dropped lines out of the pages. Adds a loose end wherever one may go on in another

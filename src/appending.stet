@@ -1,4 +1,14 @@
-// Adding a runner's piece to a log's pages.
+// Adding a runner's piece to a log. This is how a piece gets from its request to the pages:
+//
+// 1. runner_routes.stet reads the request, begins a change to the store, and finds the log.
+// 2. `append`, below, refuses the piece or skips the part that the log already has.
+// 3. cutting.stet cuts the rest into fragments, at the end of each line and page. As it goes,
+//    markers.stet says which lines are errors, and pins.stet which are kept for good.
+// 4. placing.stet puts every fragment in its page, so the log may be over its allowance for now.
+// 5. drops.stet chooses the lines that have to go.
+// 6. trimming.stet takes those out of the pages, and checks that it got all of them.
+// 7. The route saves the log's row. If the change passes `State.rules`, the store writes it to the
+//    disk as a whole, and only then is the reply sent.
 import ./contents { holds, is_kept, leaves_other_logs }
 import ./drops { choose_drops }
 import ./job_log { JobLog }
@@ -71,11 +81,8 @@ pub fn append(edit log: JobLog, edit pages: Pages, id: Str, offset: Size, piece:
   if piece.size <= repeated { return }
   if log.status is not :growing { fail Refusal.finished }
 
-  stored_size = log.size
   var loose_ends = trimming.open_end(log, pages, id)
-  growth = log.extend(piece[repeated..])
-  placing.pin_stored(log, edit pages, id, growth.pin_from, stored_size)
-  placing.add_fragments(log, edit pages, id, growth.fragments)
+  growth = placing.add_bytes(edit log, edit pages, id, piece[repeated..])
   drops = choose_drops(log, pages, id, growth)
   trimming.trim_log(edit log, edit pages, id, drops, edit loose_ends)
   trimming.check_freed(log, drops)
@@ -87,7 +94,7 @@ pub fn append(edit log: JobLog, edit pages: Pages, id: Str, offset: Size, piece:
     }
   } by {
     later_bytes_are_free(old log, old pages, id, output, fresh)
-    prove holds(log, pages, id, output[..stored_size] + fresh)
+    prove holds(log, pages, id, output[..old log.size] + fresh)
   }
 }
 

@@ -22,10 +22,7 @@ fn total_size(lines: [StoredLine]) -> Int { lines.sum(line => line.size) }
 
 // Stores the piece in a copy of the log, and returns the unpinned lines that aren't chosen to go.
 fn check_sizes(take log: JobLog, take pages: Pages, id: Str, piece: [u8]) -> List<StoredLine> {
-  stored_size = log.size
-  growth = log.extend(piece)
-  placing.pin_stored(log, edit pages, id, growth.pin_from, stored_size)
-  placing.add_fragments(log, edit pages, id, growth.fragments)
+  growth = placing.add_bytes(edit log, edit pages, id, piece)
   stored = unpinned_lines(pages, id)
   for long in growth.long_lines {
     expect stored.has(StoredLine { number: long.number, size: long.size })

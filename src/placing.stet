@@ -1,11 +1,30 @@
 // Putting a log's new fragments, and its new pins, in its pages.
-import ./contents { gains, leaves_other_logs, pages_hold }
-import ./job_log { JobLog }
+import ./contents { gains, holds_bytes, leaves_other_logs, pages_hold }
+import ./job_log { Growth, JobLog }
+import ./output { has_bytes }
 import ./page { Fragment, Page, Place, is_run, offset_of }
 import ./state { Pages }
 
+// Cuts `bytes` into fragments, and stores all of them as the log's next ones. That may take it over
+// its allowance, until it's trimmed.
+pub fn add_bytes(edit log: JobLog, edit pages: Pages, id: Str, bytes: [u8]) -> Growth {
+  claim log.size == old log.size + bytes.size and log.kept_bytes == old log.kept_bytes + bytes.size
+  claim leaves_other_logs(pages, old pages, id)
+  claim every output: List<u8> {
+    if holds_bytes(old log, old pages, id, output) and has_bytes(output, old log.size, bytes) {
+      holds_bytes(log, pages, id, output) and gains(pages, old pages, id, old log.size, log.size)
+    }
+  }
+
+  stored_size = log.size
+  growth = log.extend(bytes)
+  pin_stored(log, edit pages, id, growth.pin_from, stored_size)
+  add_fragments(log, edit pages, id, growth.fragments)
+  growth
+}
+
 // Pins what's stored from the offset `from` on. `to` is where the stored bytes end.
-pub fn pin_stored(log: JobLog, edit pages: Pages, id: Str, from: Int, to: Int) {
+fn pin_stored(log: JobLog, edit pages: Pages, id: Str, from: Int, to: Int) {
   claim leaves_other_logs(pages, old pages, id)
   claim gains(pages, old pages, id, to, to)
   claim every output: List<u8> {
@@ -25,7 +44,7 @@ pub fn pin_stored(log: JobLog, edit pages: Pages, id: Str, from: Int, to: Int) {
 }
 
 // Stores the log's last fragments, which it has already counted.
-pub fn add_fragments(log: JobLog, edit pages: Pages, id: Str, fragments: [Fragment]) {
+fn add_fragments(log: JobLog, edit pages: Pages, id: Str, fragments: [Fragment]) {
   spec start = offset_of(fragments, 0, log.size)
   claim leaves_other_logs(pages, old pages, id)
   claim every output: List<u8> {

@@ -148,10 +148,7 @@ fn drop_lines(edit log: JobLog, edit pages: Pages, lines: [Int]) {
 
 // Appends `piece`, and drops the given lines in place of those that trimming would.
 fn append_dropping(edit log: JobLog, edit pages: Pages, lines: [Int], piece: [u8]) {
-  stored_size = log.size
-  growth = log.extend(piece)
-  placing.pin_stored(log, edit pages, "job", growth.pin_from, stored_size)
-  placing.add_fragments(log, edit pages, "job", growth.fragments)
+  _ = placing.add_bytes(edit log, edit pages, "job", piece)
   drop_lines(edit log, edit pages, lines)
 }
 

@@ -62,9 +62,8 @@ test "a log whose errors are all ignored is served like one that has no markers"
 // Earlier versions stored the same rows, but let a line push out others for all of its bytes.
 fn store_by_old_rule(edit trial: Trial, id: Str, output: [u8]) {
   var log = trial.log(id), ends = List<LooseEnd>()
-  growth = Growth { ..log.extend(output), long_lines: [] }
-  placing.add_fragments(log, edit trial.state.pages, id, growth.fragments)
-  drops = choose_drops(log, trial.state.pages, id, growth)
+  growth = placing.add_bytes(edit log, edit trial.state.pages, id, output)
+  drops = choose_drops(log, trial.state.pages, id, Growth { ..growth, long_lines: [] })
   trim_log(edit log, edit trial.state.pages, id, drops, edit ends)
   trial.state.logs.put(id, log)
 }

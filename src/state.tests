@@ -198,6 +198,7 @@ test "only a line that's too long leaves a gap in the ending, and it pushes out 
   expect broken_by_dropping([2, 4, 5], "\n12345678\n12345678\ndd\n") == "none"
   expect broken_by_dropping([2, 4], "\n1234567\n").contains("oldest first")
   expect broken_by_dropping([2, 4, 5], "\n12345678\ndd\nee\n").contains("oldest first")
+  expect broken_by_dropping([2, 4], "12345678\n", more_lines: "\n") == "none"
   expect broken_by_dropping([2, 3, 4], "12345678\n", more_lines: "\n").contains("no room")
   expect broken_by_dropping([2, 3], "12345678\n", more_lines: "\n").contains("no room")
 

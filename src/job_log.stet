@@ -9,10 +9,6 @@ import ./page { Boundary, Fragment, LineNumber, Page, Place, is_run, offset_of, 
 import ./pins { Pins }
 import ./policy { Policy }
 
-const id_bytes = ascii_set_where(c => c is 'a'..='z' | 'A'..='Z' | '0'..='9' | '-' | '_' | '.')
-
-pub type LogId = Text where 1 <= it.size <= 200 and it.bytes.all(byte => id_bytes.has(byte))
-
 pub type PageSize = Int where 1 <= it <= 1 << 20
 
 pub type Status = growing | finished | deleted

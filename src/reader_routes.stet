@@ -6,7 +6,8 @@ import server/updates
 import server/verbs { Verbs }
 import ./access { Reader }
 import ./flag { Flag }
-import ./job_log { JobLog, LogId }
+import ./job_log { JobLog }
+import ./log_id { LogId }
 import ./page { LineNumber }
 import ./parameters { NoQuery }
 import ./policy { ContextLines }

@@ -5,6 +5,7 @@ import json { Json }
 import server/http { Request, Response }
 import ./appending { Refusal }
 import ./job_log { JobLog, Status }
+import ./log_id
 import ./policy { Policy }
 import ./reading { Excerpt, Gap, Line }
 import ./searching { Results }
@@ -35,6 +36,11 @@ pub fn summary(id: Str, log: JobLog) -> Summary {
   }
 }
 
+// The reply to a write that was accepted. `is_new` says whether it created the log.
+pub fn accepted(id: Str, log: JobLog, is_new: Bool = false) -> Response {
+  http.json_of(if is_new { 201 } else { 200 }, summary(id, log))
+}
+
 // A refusal has the log's size, which tells the runner where to go on from.
 data Refused is Json { error: Text, message: Text, size: Int }
 
@@ -46,8 +52,7 @@ pub fn refusal(why: Refusal, log: JobLog) -> Response {
 // tell a runner what to change.
 pub fn failure(request: Request, why: error.Error) -> Response {
   if http.refusal_of(why) is some(:bad_param) and error.field_of(why) == "id" {
-    bad_id = error.bad_request("must be 1 to 200 ASCII letters, digits, -, _ or .")
-    return http.coded_errors(request, error.with_field(bad_id, "id"))
+    return http.coded_errors(request, log_id.bad_id())
   }
 
   http.coded_errors(request, why)

@@ -7,11 +7,12 @@ import server/verbs { Verbs }
 import ./access { Runner }
 import ./appending { Refusal }
 import ./flag { Flag }
-import ./job_log { JobLog, LogId }
+import ./job_log { JobLog }
+import ./log_id { LogId }
 import ./parameters { NoQuery }
 import ./policy { Wanted }
-import ./replies { summary }
-import ./state { database, State }
+import ./replies
+import ./state { database, Pages, State }
 
 const max_piece_bytes = 1 << 20
 
@@ -37,17 +38,35 @@ fn create(runner: Runner<NoQuery>, request: Request, id: LogId, wanted: Wanted) 
         fail error.conflict("This log exists with another policy.", code: "other_policy")
       }
 
-      return http.json_of(200, summary(id, existing))
+      return replies.accepted(id, existing)
     }
 
     log = JobLog(tx.user_id, chosen)
     state.logs.insert(id, log)
-    http.json_of(201, summary(id, log))
+    replies.accepted(id, log, is_new: true)
   })
 }
 
 data Sending { offset: Size, create: Flag = "false", finish: Flag = "false" }
 Sending is http.Query { null_is_none = false }  // So an empty flag is refused.
+
+// Returns the log that the piece is for, and whether it's a new one that isn't saved yet. A deleted
+// log still has its row, so it isn't created again.
+fn Sending.find_log(self, state: State, tx: Tx, id: Str) -> (JobLog, Bool) {
+  if @create == "true" and not state.logs.has(id) {
+    return (JobLog(tx.user_id, Wanted {}.to_policy()), true)
+  }
+
+  (own_log(state, tx, id), false)
+}
+
+inline fn Sending.add_piece(self, edit log: JobLog, edit pages: Pages, id: Str, piece: [u8]) {
+  if @finish == "true" {
+    appending.append_last(edit log, edit pages, id, @offset, piece)
+  } else {
+    appending.append(edit log, edit pages, id, @offset, piece)
+  }
+}
 
 fn append(
   runner: Runner<Sending>,
@@ -58,26 +77,13 @@ fn append(
 ) -> Response {
   check_not_encoded(request)
   database.write(request, runner.caller, (state, tx) => {
-    // A deleted log still has its row, so it isn't created again.
-    is_new = asked.create == "true" and not state.logs.has(id)
-    var log = if is_new {
-      JobLog(tx.user_id, Wanted {}.to_policy())
-    } else {
-      own_log(state, tx, id)
-    }
-
-    {
-      if asked.finish == "true" {
-        appending.append_last(edit log, edit state.pages, id, asked.offset, piece.bytes)
-      } else {
-        appending.append(edit log, edit state.pages, id, asked.offset, piece.bytes)
-      }
-    } catch Refusal(why) {
+    var (log, is_new) = asked.find_log(state, tx, id)
+    asked.add_piece(edit log, edit state.pages, id, piece.bytes) catch Refusal(why) {
       return replies.refusal(why, log)
     }
 
     save(edit state, edit tx, id, log)
-    http.json_of(if is_new { 201 } else { 200 }, summary(id, log))
+    replies.accepted(id, log, is_new)
   })
 }
 
@@ -99,19 +105,8 @@ fn finish(runner: Runner<NoQuery>, request: Request, id: LogId, stated: Finish) 
     var log = own_log(state, tx, id)
     appending.finish(edit log, stated.size) catch why { return replies.refusal(why, log) }
     save(edit state, edit tx, id, log)
-    http.json_of(200, summary(id, log))
+    replies.accepted(id, log)
   })
-}
-
-// Saves a log after a piece or a finish. If it's no longer than it was, that has to work on a full
-// disk. A repeat writes nothing, or retries would use up the reserve that deletes need.
-fn save(edit state: State, edit tx: Tx, id: Str, log: JobLog) {
-  if state.logs.get(id) is some(stored) and stored.size == log.size {
-    if stored.status == log.status { return }
-    tx.allow_when_full()
-  }
-
-  state.logs.put(id, log)
 }
 
 const pages_per_removal = 64
@@ -125,11 +120,8 @@ fn delete(runner: Runner<NoQuery>, id: LogId) {
       var log = error.found(state.logs.get(id))
       access.check_may_change(log, tx)
       removed = state.pages.remove_range(:under(id), pages_per_removal)
-      if log.status is :deleted and removed.is_empty() { return true }  // A repeat writes nothing.
-
-      tx.allow_when_full()  // A full disk would otherwise refuse a log that has no pages.
       log.delete(removed.sum(((_, stored)) => stored.size()))
-      state.logs.put(id, log)
+      save(edit state, edit tx, id, log)
       removed.size < pages_per_removal
     })
 
@@ -141,4 +133,19 @@ fn own_log(state: State, tx: Tx, id: Str) -> JobLog {
   log = state.log(id)
   access.check_may_change(log, tx)
   log
+}
+
+// Saves a log's row after a piece, a finish or a delete.
+//
+// A repeat leaves the row as it was, and writes nothing. If it wrote, a runner's retries on a full
+// disk would use up the reserve that deletes need. Any other change that adds no bytes to the log
+// may use that reserve, so a log can be finished or deleted when the disk is full.
+fn save(edit state: State, edit tx: Tx, id: Str, log: JobLog) {
+  if state.logs.get(id) is some(stored) and stored.size == log.size {
+    is_repeat = stored.status == log.status and stored.kept_bytes == log.kept_bytes
+    if is_repeat { return }
+    tx.allow_when_full()
+  }
+
+  state.logs.put(id, log)
 }

@@ -6,10 +6,9 @@ import server/saved_state { Tx }
 import server/verbs { Verbs }
 import ./access { Runner }
 import ./appending { Refusal }
-import ./flag { Flag }
 import ./job_log { JobLog }
 import ./log_id { LogId }
-import ./parameters { NoQuery }
+import ./parameters { Flag, NoQuery, is_on, off }
 import ./policy { Wanted }
 import ./replies
 import ./state { database, Pages, State }
@@ -47,13 +46,13 @@ fn create(runner: Runner<NoQuery>, request: Request, id: LogId, wanted: Wanted) 
   })
 }
 
-data Sending { offset: Size, create: Flag = "false", finish: Flag = "false" }
+data Sending { offset: Size, create: Flag = off, finish: Flag = off }
 Sending is http.Query { null_is_none = false }  // So an empty flag is refused.
 
 // Returns the log that the piece is for, and whether it's a new one that isn't saved yet. A deleted
 // log still has its row, so it isn't created again.
 fn Sending.find_log(self, state: State, tx: Tx, id: Str) -> (JobLog, Bool) {
-  if @create == "true" and not state.logs.has(id) {
+  if is_on(@create) and not state.logs.has(id) {
     return (JobLog(tx.user_id, Wanted {}.to_policy()), true)
   }
 
@@ -61,7 +60,7 @@ fn Sending.find_log(self, state: State, tx: Tx, id: Str) -> (JobLog, Bool) {
 }
 
 inline fn Sending.add_piece(self, edit log: JobLog, edit pages: Pages, id: Str, piece: [u8]) {
-  if @finish == "true" {
+  if is_on(@finish) {
     appending.append_last(edit log, edit pages, id, @offset, piece)
   } else {
     appending.append(edit log, edit pages, id, @offset, piece)

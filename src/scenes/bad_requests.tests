@@ -80,6 +80,25 @@ test "a parameter that's out of range or repeated is refused by its name" with s
   })
 }
 
+test "of several bad parameters, the one that comes first in the route's own order is named"
+    with scenarios {
+  with_server(() => {
+    for (call, name) in [
+      ("lines?limit=0&from=0", "from"),
+      ("search?errors=1&text=&limit=0&from=0", "from"),
+      ("search?errors=1&text=&limit=0", "limit"),
+      ("search?errors=1&text=", "text"),
+      ("follow?wait=-1&limit=0&seen=-1&from=-1", "from"),
+      ("follow?wait=-1&limit=0&seen=-1", "seen"),
+      ("follow?wait=-1&limit=0", "limit"),
+    ] {
+      expect complaint(client("eve").get("/logs/job/{call}")) == "400 bad_request {name}"
+    }
+
+    expect complaint(search("text=a&range=1")) == "400 unknown_name range"
+  })
+}
+
 test "a request's own faults are found before its log is looked up" with scenarios {
   with_server(() => {
     expect complaint(client("eve").get("/logs/build:42?x=1")) == "400 unknown_name x"

@@ -2,10 +2,10 @@
 part cutting
 
 import server/store
-import ./drops as ending { LongLine }
+import ./drops { LongLine }
 import ./markers { MarkerScan }
-import ./output { has_bytes, line_at, lines_in, lines_of_part, newline_starts_line, starts_line }
-import ./page { Boundary, Fragment, LineNumber, Page, Place, is_run, offset_of, page_of }
+import ./output { has_bytes, line_at, lines_of_part, newline_starts_line, starts_line }
+import ./page { Boundary, Fragment, LineNumber, is_run, offset_of, page_of }
 import ./pins { Pins }
 import ./policy { Policy }
 

@@ -59,7 +59,7 @@ fn Sending.find_log(self, state: State, tx: Tx, id: Str) -> (JobLog, Bool) {
   (own_log(state, tx, id), false)
 }
 
-inline fn Sending.add_piece(self, edit log: JobLog, edit pages: Pages, id: Str, piece: [u8]) {
+fn Sending.add_piece(self, edit log: JobLog, edit pages: Pages, id: Str, piece: [u8]) {
   if is_on(@finish) {
     appending.append_last(edit log, edit pages, id, @offset, piece)
   } else {

@@ -1,7 +1,7 @@
 // Taking the lines that were chosen to go out of a log's pages, and checking that none is left in
 // part.
 import ./contents { holds_bytes, is_kept, is_whole, leaves_other_logs }
-import ./drops as ending { Drops }
+import ./drops { Drops }
 import ./job_log { JobLog }
 import ./output { line_at }
 import ./page { Fragment, Page, Place, page_of }
